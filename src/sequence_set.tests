@@ -1,0 +1,19 @@
+// With so few numbers, a generated list often repeats one or fills a gap.
+type Small = u64 where it < 12
+
+test "it agrees with a plain Set, and keeps as few runs as it can" (numbers: List<Small>) {
+  var set = SequenceSet.new(), model = Set<u64>()
+  for number in numbers {
+    expect set.add(number) == not model.has(number)
+    _ = model.add(number)
+    expect set.runs.size == model.count(member => not model.has(member + 1))
+  }
+}
+
+test "the two ends of the range aren't neighbors" {
+  var set = SequenceSet.new()
+  top = u64.max_value()
+  for number in [top, 0, top - 1, 1] { expect set.add(number) }
+  for number in [top, 0, top - 1, 1] { expect not set.add(number) }
+  expect set.runs == [Run { first: 0, last: 1 }, Run { first: top - 1, last: top }]
+}
