@@ -1,0 +1,90 @@
+fn at(time: Duration) -> MonotonicTime { MonotonicTime.distant_past() + 1h + time }
+
+fn Arbiter.good(
+  edit self,
+  channel: Channel,
+  sequence: u64,
+  payload: Str,
+  time: Duration,
+) -> Outcome {
+  @receive(channel, Frame { sequence, payload }, at(time), _ => :valid)
+}
+
+fn Arbiter.damaged(edit self, channel: Channel, sequence: u64, time: Duration) -> Outcome {
+  @receive(channel, Frame { sequence, payload: "noise" }, at(time), _ => :damaged)
+}
+
+fn Arbiter.unreadable(edit self, channel: Channel, sequence: u64, time: Duration) -> Outcome {
+  @receive(channel, Frame { sequence, payload: "noise" }, at(time), _ => :unreadable)
+}
+
+test "only the first valid copy is delivered, whichever channel brings it" {
+  var bus = Arbiter.new(5ms)
+  expect bus.good(each(Channel.all), 1, "go", 0ms) == :deliver
+  expect bus.good(each(Channel.all), 1, "go", 1ms) == :duplicate
+}
+
+test "the check is given the copy, and decides whether it's delivered" {
+  var bus = Arbiter.new(5ms)
+  for payload, outcome in Map.of_pairs([("g", Outcome.bad), ("go", Outcome.deliver)]) {
+    expect bus.receive(:a, Frame { sequence: 7, payload }, at(0ms), frame => {
+      if frame.sequence == 7 and frame.payload.size == 2 { :valid } else { :damaged }
+    }) == outcome
+  }
+}
+
+test "a good copy stands in for a damaged one, up to the window's last instant" {
+  var bus = Arbiter.new(5ms)
+  expect bus.damaged(:a, 1, 0ms) == :bad
+  expect bus.good(:b, 1, "go", 5ms) == :deliver
+}
+
+test "a good copy that follows a damaged one too late isn't delivered" {
+  var bus = Arbiter.new(5ms)
+  expect bus.damaged(:a, 1, 0ms) == :bad
+  expect bus.good(:b, 1, "go", 5001us) == :late
+  expect bus.good(:a, 1, "go", 1h) == :late
+}
+
+test "a garbled sequence number doesn't cost the frame that it names" {
+  var bus = Arbiter.new(5ms)
+  expect bus.unreadable(:a, 2, 0ms) == :bad
+  expect bus.good(:b, 1, "go", 1ms) == :deliver
+  expect bus.good(:b, 2, "stop", 100ms) == :deliver
+}
+
+test "frames are delivered in the order they arrive, however they're numbered" {
+  var bus = Arbiter.new(5ms)
+  numbers = [u64.max_value(), 9, 0, 8]
+  for index, sequence in numbers { expect bus.good(:a, sequence, "go", index * 1s) == :deliver }
+  for sequence in numbers { expect bus.good(:b, sequence, "go", 1m) == :late }
+}
+
+test "with no skew, only copies that arrive together are in time" {
+  var bus = Arbiter.new(0s)
+  expect bus.good(:a, 1, "go", 0us) == :deliver
+  expect bus.good(:b, 1, "go", 0us) == :duplicate
+  expect bus.good(:b, 1, "go", 1us) == :late
+}
+
+test "a window closes at the far end of time" {
+  var bus = Arbiter.new(5ms)
+  frame = Frame { sequence: 1, payload: [] }
+  expect bus.receive(:a, frame, MonotonicTime.distant_past(), _ => :valid) == :deliver
+  expect bus.receive(:b, frame, MonotonicTime.distant_future(), _ => :valid) == :late
+}
+
+test "a time that goes back is refused, and the copy can be given again" {
+  var bus = Arbiter.new(5ms)
+  bus.advance(at(3ms))
+  expect bus.good(:a, 1, "go", 1ms) fails TimeWentBack { amount: 2ms }
+  expect bus.advance(at(2ms)) fails TimeWentBack { amount: 1ms }
+  expect bus.now == at(3ms)
+  expect bus.good(:a, 1, "go", 3ms) == :deliver
+}
+
+test "a window's memory is given up when it closes" {
+  var bus = Arbiter.new(5ms)
+  for n in 0..1000 { expect bus.good(:a, u64(n), "go", n * 1ms) == :deliver }
+  expect bus.open.size == 6 and bus.closing_order.size == 6
+}
