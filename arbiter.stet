@@ -27,6 +27,9 @@ pub type Outcome =
   | deliver
   // It's valid, but the frame has been delivered already.
   | duplicate
+  // As for `duplicate`, and it shows that the channels carried different payloads. Raise the alarm.
+  // This happens at most once for a frame.
+  | disagreement
   // It failed the check.
   | bad
   // The frame's window has closed.
@@ -42,8 +45,39 @@ TimeWentBack is Shown {
   fn text(self) -> Text { "the time given to the arbiter went back by {@amount}" }
 }
 
+data PerChannel<T> { a: T, b: T }
+
+fn PerChannel.on(self, channel: Channel) -> edit T {
+  match channel {
+    :a => @a
+    :b => @b
+  }
+}
+
 // A frame whose first copy arrived no more than the skew ago.
-data Window { opened_at: MonotonicTime, is_delivered: Bool = false }
+data Window {
+  opened_at: MonotonicTime,
+  delivered: List<u8>? = none,
+  has_valid_copy: PerChannel<Bool> = PerChannel { a: false, b: false },
+  // Whether some valid copy has differed from the one that was delivered.
+  is_mixed: Bool = false,
+}
+
+// A channel may repeat a frame, so there can be more than two valid copies. If each channel has one
+// and they aren't all alike, then some copy on one channel differs from some copy on the other.
+fn Window.has_disagreement(self) -> Bool { @is_mixed and @has_valid_copy.a and @has_valid_copy.b }
+
+fn Window.add_valid_copy(edit self, channel: Channel, payload: [u8]) -> Outcome {
+  was_reported = @has_disagreement()
+  @has_valid_copy.on(channel) = true
+  delivered = @delivered else {
+    @delivered = payload
+    return :deliver
+  }
+
+  if payload != delivered { @is_mixed = true }
+  if @has_disagreement() and not was_reported { :disagreement } else { :duplicate }
+}
 
 // It can't be copied, since each copy would deliver the same frame.
 pub unique type Arbiter {
@@ -71,7 +105,7 @@ pub fn Arbiter.new(skew: Skew) -> Arbiter {
 // order that they arrived, whichever their channel. If this fails, nothing has changed.
 pub fn Arbiter.receive(
   edit self,
-  _channel: Channel,
+  channel: Channel,
   frame: Frame,
   now: MonotonicTime,
   check: readonly fn(Frame) -> Validity,
@@ -89,9 +123,7 @@ pub fn Arbiter.receive(
 
   edit window = @open.get(frame.sequence) else return :late
   if validity is :damaged { return :bad }
-  if window.is_delivered { return :duplicate }
-  window.is_delivered = true
-  :deliver
+  window.add_valid_copy(channel, frame.payload)
 }
 
 // Closes the windows that have run out by `now`. `receive` does this too, so it's only needed to

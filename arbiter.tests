@@ -88,3 +88,34 @@ test "a window's memory is given up when it closes" {
   for n in 0..1000 { expect bus.good(:a, u64(n), "go", n * 1ms) == :deliver }
   expect bus.open.size == 6 and bus.closing_order.size == 6
 }
+
+test "valid copies that differ raise the alarm, up to the window's last instant" {
+  var bus = Arbiter.new(5ms)
+  (first, second) = each((Channel.a, Channel.b), (Channel.b, Channel.a))
+  expect bus.good(first, 1, "go", 0ms) == :deliver
+  expect bus.good(second, 1, each("no", "g", "go!", ""), each(0ms, 5ms)) == :disagreement
+}
+
+test "an empty payload is delivered once, and compared like any other" {
+  var bus = Arbiter.new(5ms)
+  expect bus.good(:a, 1, "", 0ms) == :deliver
+  expect bus.good(:b, 1, "", 0ms) == :duplicate
+  expect bus.good(:b, 1, "go", 0ms) == :disagreement
+}
+
+test "a copy that's bad, late or of another frame raises no alarm" {
+  var bus = Arbiter.new(5ms)
+  expect bus.good(:a, 1, "go", 0ms) == :deliver
+  expect bus.damaged(:b, 1, 1ms) == :bad
+  expect bus.unreadable(:b, 1, 1ms) == :bad
+  expect bus.good(:b, 2, "stop", 1ms) == :deliver
+  expect bus.good(:b, 1, "stop", 5001us) == :late
+}
+
+test "a channel that contradicts itself raises one alarm, once the other has a copy" {
+  var bus = Arbiter.new(5ms)
+  expect bus.good(:a, 1, "go", 0ms) == :deliver
+  expect bus.good(:a, 1, "stop", 1ms) == :duplicate
+  expect bus.good(:b, 1, "go", 2ms) == :disagreement
+  expect bus.good(:b, 1, "reverse", 3ms) == :duplicate
+}
