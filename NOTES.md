@@ -11,4 +11,4 @@
 3. One broken cable loses nothing: a frame's first good copy is delivered at once, unless it's late.
 4. The alarm is raised exactly when valid copies of a frame came on both channels, inside its window, with different payloads.
 5. A copy that arrives after its window has closed is counted as late, and is never delivered.
-6. Each missing or bad copy is counted once, against the channel that it belongs to.
+6. Each missing or bad copy is counted, and only against the channel that it belongs to.

@@ -35,6 +35,16 @@ pub type Outcome =
   // The frame's window has closed.
   | late
 
+// What has gone wrong on one channel.
+pub data Counts {
+  // Windows that closed with neither a valid nor a damaged copy from this channel.
+  missing: Int = 0,
+  // Copies that failed the check, whether or not they were late too.
+  bad: Int = 0,
+  // Copies that arrived after their window had closed.
+  late: Int = 0,
+}
+
 // How far apart the copies of a frame may arrive. Copies exactly that far apart are in time.
 pub type Skew = Duration where it >= 0s
 
@@ -58,6 +68,7 @@ fn PerChannel.on(self, channel: Channel) -> edit T {
 data Window {
   opened_at: MonotonicTime,
   delivered: List<u8>? = none,
+  has_copy: PerChannel<Bool> = PerChannel { a: false, b: false },
   has_valid_copy: PerChannel<Bool> = PerChannel { a: false, b: false },
   // Whether some valid copy has differed from the one that was delivered.
   is_mixed: Bool = false,
@@ -89,6 +100,7 @@ pub unique type Arbiter {
   open: Map<u64, Window>,
   // The keys of `open`, in the order that they'll close.
   closing_order: Deque<u64>,
+  faults: PerChannel<Counts>,
 }
 
 pub fn Arbiter.new(skew: Skew) -> Arbiter {
@@ -98,6 +110,7 @@ pub fn Arbiter.new(skew: Skew) -> Arbiter {
     seen: SequenceSet.new(),
     open: Map(),
     closing_order: Deque(),
+    faults: PerChannel { a: Counts {}, b: Counts {} },
   }
 }
 
@@ -112,6 +125,7 @@ pub fn Arbiter.receive(
 ) -> Outcome fails TimeWentBack {
   validity = check(frame)
   @advance(now)
+  if validity is not :valid { @faults.on(channel).bad += 1 }
 
   // A garbled number mustn't open a window, or the real frame with that number would be late.
   if validity is :unreadable { return :bad }
@@ -121,7 +135,12 @@ pub fn Arbiter.receive(
     @closing_order.push_back(frame.sequence)
   }
 
-  edit window = @open.get(frame.sequence) else return :late
+  edit window = @open.get(frame.sequence) else {
+    @faults.on(channel).late += 1
+    return :late
+  }
+
+  window.has_copy.on(channel) = true
   if validity is :damaged { return :bad }
   window.add_valid_copy(channel, frame.payload)
 }
@@ -135,7 +154,17 @@ pub fn Arbiter.advance(edit self, now: MonotonicTime) fails TimeWentBack {
   while @closing_order.first() is some(sequence) and now - @open[sequence].opened_at > @skew {
     decreases @closing_order.size
 
+    has_copy = @open[sequence].has_copy
+    if not has_copy.a { @faults.a.missing += 1 }
+    if not has_copy.b { @faults.b.missing += 1 }
     @open.swap_remove(sequence)
     @closing_order.pop_front()
   }
 }
+
+// A channel's counts, as of the latest time that the arbiter was given.
+pub fn Arbiter.counts(self, channel: Channel) -> Counts { @faults.on(channel) }
+
+// How many sequence numbers, between the lowest and the highest so far, neither channel has
+// brought. If the transmitter counts in ones, these frames are lost on both, or still on their way.
+pub fn Arbiter.skipped(self) -> u64 { @seen.count_in_gaps() }

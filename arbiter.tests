@@ -119,3 +119,40 @@ test "a channel that contradicts itself raises one alarm, once the other has a c
   expect bus.good(:b, 1, "go", 2ms) == :disagreement
   expect bus.good(:b, 1, "reverse", 3ms) == :duplicate
 }
+
+test "a broken cable loses nothing, and its copies are counted as missing" {
+  var bus = Arbiter.new(5ms)
+  (working, broken) = each((Channel.a, Channel.b), (Channel.b, Channel.a))
+  for n in 0..10 { expect bus.good(working, u64(n), "go", n * 1ms) == :deliver }
+  expect bus.counts(broken) == Counts { missing: 4 }
+  bus.advance(at(14ms))
+  expect bus.counts(broken) == Counts { missing: 9 }
+  bus.advance(at(14001us))
+  expect bus.counts(broken) == Counts { missing: 10 } and bus.counts(working) == Counts {}
+}
+
+test "a damaged copy is bad, and an unreadable one leaves its frame's copy missing too" {
+  var bus = Arbiter.new(5ms)
+  expect bus.damaged(:a, 1, 0ms) == :bad
+  expect bus.unreadable(:b, 1, 0ms) == :bad
+  bus.advance(at(1s))
+  expect bus.counts(:a) == Counts { bad: 1 } and bus.counts(:b) == Counts { bad: 1, missing: 1 }
+}
+
+test "a late copy stays counted as missing, and may be bad as well" {
+  var bus = Arbiter.new(5ms)
+  expect bus.good(:a, 1, "go", 0ms) == :deliver
+  expect bus.good(:b, 1, "go", 6ms) == :late
+  expect bus.counts(:b) == Counts { missing: 1, late: 1 }
+  expect bus.damaged(:b, 1, 7ms) == :late
+  expect bus.counts(:b) == Counts { missing: 1, bad: 1, late: 2 } and bus.counts(:a) == Counts {}
+}
+
+test "a number that neither channel brought is skipped, until it turns up" {
+  var bus = Arbiter.new(5ms)
+  expect bus.skipped() == 0
+  for sequence in [u64(10), 13] { expect bus.good(:a, sequence, "go", 0ms) == :deliver }
+  expect bus.skipped() == 2
+  expect bus.good(:b, 11, "go", 1s) == :deliver
+  expect bus.skipped() == 1
+}

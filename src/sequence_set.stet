@@ -29,3 +29,10 @@ pub fn SequenceSet.add(edit self, number: u64) -> Bool {
 
   true
 }
+
+// How many numbers between the lowest member and the highest aren't in the set.
+pub fn SequenceSet.count_in_gaps(self) -> u64 {
+  var total: u64 = 0
+  for at in 1..@runs.size { total += @runs[at].first - @runs[at - 1].last - 1 }
+  total
+}
