@@ -1,0 +1,110 @@
+// Compares the arbiter with a slow model that's written from the spec's words. The model remembers
+// every copy, and works out each answer afresh from that history.
+import arbiter { Arbiter, Channel, Counts, Frame, Outcome, TimeWentBack, Validity }
+
+// The ranges are small so that copies often share a frame, a payload or an instant.
+type Few = Int where 0 <= it <= 3
+type Pause = Int where -1 <= it <= 2
+
+data Sent { channel: Channel, sequence: Few, payload: Bool, validity: Validity }
+type Step = arrive(Pause, Sent) | wait(Pause)
+
+data Arrival { sent: Sent, time: Int }
+data Model { skew: Int, now: Int = 0, history: List<Arrival> = [] }
+
+fn Model.copies(self, sequence: Int) -> List<Arrival> {
+  @history.filter(it => it.sent.sequence == sequence and it.sent.validity != :unreadable)
+}
+
+fn Model.is_closed(self, sequence: Int, time: Int) -> Bool {
+  @copies(sequence).any(earlier => time - earlier.time > @skew)
+}
+
+fn Model.copies_in_time(self, sequence: Int) -> List<Sent> {
+  @copies(sequence).filter(it => not @is_closed(sequence, it.time)).map(it => it.sent)
+}
+
+fn Model.valid_copies(self, sequence: Int) -> List<Sent> {
+  @copies_in_time(sequence).filter(sent => sent.validity == :valid)
+}
+
+fn Model.disagrees(self, sequence: Int) -> Bool {
+  valid = @valid_copies(sequence)
+  valid.any(x => valid.any(y => x.channel != y.channel and x.payload != y.payload))
+}
+
+fn Model.is_late(self, arrival: Arrival) -> Bool {
+  arrival.sent.validity != :unreadable and @is_closed(arrival.sent.sequence, arrival.time)
+}
+
+fn Model.receive(edit self, sent: Sent) -> Outcome {
+  disagreed = @disagrees(sent.sequence)
+  arrival = Arrival { sent, time: @now }
+  @history.push(arrival)
+  if @is_late(arrival) { return :late }
+  if sent.validity != :valid { return :bad }
+  if @valid_copies(sent.sequence).size == 1 { return :deliver }
+  if @disagrees(sent.sequence) and not disagreed { :disagreement } else { :duplicate }
+}
+
+fn Model.counts(self, channel: Channel) -> Counts {
+  own = @history.filter(it => it.sent.channel == channel)
+  Counts {
+    missing: [0, 1, 2, 3].count(sequence => {
+      @is_closed(sequence, @now) and @copies_in_time(sequence).all(sent => sent.channel != channel)
+    }),
+    bad: own.count(it => it.sent.validity != :valid),
+    late: own.count(it => @is_late(it)),
+  }
+}
+
+fn clock(time: Int) -> MonotonicTime { MonotonicTime.distant_past() + 1h + time * 1us }
+
+fn give(edit bus: Arbiter, sent: Sent, time: Int) -> Outcome {
+  frame = Frame { sequence: u64(sent.sequence), payload: if sent.payload { "go" } else { "no" } }
+  bus.receive(sent.channel, frame, clock(time), _ => sent.validity)
+}
+
+fn compare(skew: Few, steps: [Step]) {
+  var bus = Arbiter.new(skew * 1us), model = Model { skew }
+  bus.advance(clock(0))
+  for step in steps {
+    match step {
+      :arrive(-1, sent) => expect give(edit bus, sent, model.now - 1) fails TimeWentBack { .. }
+      :wait(-1) => expect bus.advance(clock(model.now - 1)) fails TimeWentBack { .. }
+      :arrive(pause, sent) => {
+        model.now += pause
+        expect give(edit bus, sent, model.now) == model.receive(sent)
+      }
+      :wait(pause) => {
+        model.now += pause
+        bus.advance(clock(model.now))
+      }
+    }
+
+    for channel in Channel.all { expect bus.counts(channel) == model.counts(channel) }
+  }
+}
+
+test "any mix of copies and waits matches the model" (skew: Few, steps: List<Step>) {
+  compare(skew, steps)
+}
+
+// Generated steps seldom give one frame several valid copies in time, so this tries them all.
+test "every way for three copies of a frame to arrive matches the model" {
+  var choices = List<Step>()
+  for channel in Channel.all {
+    for validity in Validity.all {
+      for payload in [false, true] {
+        sent = Sent { channel, sequence: 1, payload, validity }
+        for pause in 0..=1 { choices.push(:arrive(pause, sent)) }
+      }
+    }
+  }
+
+  for first in choices {
+    for second in choices {
+      for third in choices { compare(1, [first, second, third, :wait(2)]) }
+    }
+  }
+}
