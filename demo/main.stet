@@ -1,0 +1,63 @@
+// A brake controller that listens on two channels, while the bus has a bad few milliseconds.
+import arbiter { Arbiter, Channel, Frame, Validity }
+import crc
+
+// On the wire, a frame is a four-byte sequence number, a command, and a CRC-32 of both.
+fn encode(sequence: u32, command: Str) -> List<u8> {
+  var wire = concat([sequence.be_bytes(), command])
+  wire.put_be32(crc.crc32(0, wire))
+  wire
+}
+
+// The checksum covers the sequence number, so if it's wrong the number can't be trusted either.
+fn check(wire: [u8]) -> Validity {
+  end = wire.size - 4
+  if end >= 4 and wire.be32(end) == crc.crc32(0, wire[..end]) { :valid } else { :unreadable }
+}
+
+// This is what each channel's driver calls. It returns what the controller did.
+fn on_copy(edit bus: Arbiter, channel: Channel, wire: [u8], now: MonotonicTime) -> Text {
+  // A copy that's too short to take apart still goes to the arbiter, to be counted as bad.
+  frame = if wire.size < 8 {
+    Frame { sequence: 0, payload: wire }
+  } else {
+    Frame { sequence: wire.load_be32(0), payload: wire[4..wire.size - 4] }
+  }
+
+  match bus.receive(channel, frame, now, _ => check(wire)) {
+    :deliver => "frame {frame.sequence} delivered: {frame.payload.utf8_lossy()}"
+    :duplicate => "frame {frame.sequence} again"
+    :disagreement => "ALARM: the channels disagree on frame {frame.sequence}"
+    :bad => "bad copy"
+    :late => "frame {frame.sequence} is late"
+  }
+}
+
+fn main() {
+  // Noise turns frame 2's number into 3.
+  var garbled = encode(2, "brake 20%")
+  garbled[3] ^= 1
+
+  traffic = [
+    (0ms, Channel.a, encode(1, "brake 10%")),
+    (1ms, Channel.b, encode(1, "brake 10%")),
+    (10ms, Channel.a, garbled),
+    (11ms, Channel.b, encode(2, "brake 20%")),
+    (20ms, Channel.b, encode(3, "brake 30%")),
+    (22ms, Channel.a, encode(3, "brake 90%")),
+    (30ms, Channel.a, encode(4, "release")),
+    (31ms, Channel.b, concat(["?"])),
+    (38ms, Channel.b, encode(4, "release")),
+  ]
+
+  var bus = Arbiter.new(2ms)
+  start = Clock.monotonic()
+  for (time, channel, wire) in traffic {
+    Console.print("{time} on {channel.name}: {on_copy(edit bus, channel, wire, start + time)}")
+  }
+
+  for channel in Channel.all {
+    counts = bus.counts(channel)
+    Console.print("{channel.name}: {counts.missing} missing, {counts.bad} bad, {counts.late} late")
+  }
+}

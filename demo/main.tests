@@ -1,0 +1,21 @@
+import system { FakeLog, FakeStdout }
+
+test "every frame gets through once, and the wrong command raises the alarm" {
+  var stdout = FakeStdout.new()
+  code = with Console = edit stdout, Log = FakeLog.new() { main() }
+  expect code == 0
+  expect stdout.out.utf8_lossy() == """
+    0s on a: frame 1 delivered: brake 10%
+    1ms on b: frame 1 again
+    10ms on a: bad copy
+    11ms on b: frame 2 delivered: brake 20%
+    20ms on b: frame 3 delivered: brake 30%
+    22ms on a: ALARM: the channels disagree on frame 3
+    30ms on a: frame 4 delivered: release
+    31ms on b: bad copy
+    38ms on b: frame 4 is late
+    a: 1 missing, 1 bad, 0 late
+    b: 1 missing, 1 bad, 1 late
+
+    """
+}
