@@ -5,6 +5,10 @@
 
 pub module
 
+must be proved
+must only panic explicitly
+must terminate
+
 import ./src/sequence_set { SequenceSet }
 
 pub type Channel = a | b
@@ -102,6 +106,21 @@ pub unique type Arbiter {
   closing_order: Deque<u64>,
   faults: PerChannel<Counts>,
 }
+  claim every sequence, window in @open {
+    @seen.has(sequence) and window.opened_at <= @now and @now - window.opened_at <= @skew
+  }
+  claim is_closing_order(@closing_order.items(), @open)
+
+// Whether the list has each open window once, oldest first.
+spec fn is_closing_order(order: [u64], open: Map<u64, Window>) -> Bool {
+  (every sequence in order { open.has(sequence) })
+    and (every sequence, _ in open { order.has(sequence) })
+    and every j in 0..order.size {
+      every i in 0..j {
+        order[i] != order[j] and open[order[i]].opened_at <= open[order[j]].opened_at
+      }
+    }
+}
 
 pub fn Arbiter.new(skew: Skew) -> Arbiter {
   Arbiter {
@@ -123,6 +142,10 @@ pub fn Arbiter.receive(
   now: MonotonicTime,
   check: readonly fn(Frame) -> Validity,
 ) -> Outcome fails TimeWentBack {
+  claim fails == (now < old @now)
+  claim if fails { identical(self, old self) }
+  claim if succeeds and result is :deliver { check(frame) is :valid }
+
   validity = check(frame)
   @advance(now)
   if validity is not :valid { @faults.on(channel).bad += 1 }
@@ -148,11 +171,43 @@ pub fn Arbiter.receive(
 // Closes the windows that have run out by `now`. `receive` does this too, so it's only needed to
 // keep the counts up to date while the bus is quiet. If this fails, nothing has changed.
 pub fn Arbiter.advance(edit self, now: MonotonicTime) fails TimeWentBack {
+  claim fails == (now < old @now)
+  claim if fails { identical(self, old self) }
+
+  // Just the windows that have run out are closed, and each adds to the count of a silent channel.
+  claim if succeeds {
+    @now == now and every sequence: u64 {
+      @open.get(sequence)
+        == if (old @open).get(sequence) is some(window) and now - window.opened_at <= @skew {
+          some(window)
+        } else {
+          none
+        }
+    }
+  }
+
+  claim if succeeds {
+    every channel: Channel {
+      @counts(channel).missing
+        == (old self).counts(channel).missing + count_missing(old @open, channel, now, @skew)
+    }
+  }
+
   if now < @now { fail TimeWentBack { amount: @now - now } }
   @now = now
 
   while @closing_order.first() is some(sequence) and now - @open[sequence].opened_at > @skew {
     decreases @closing_order.size
+    invariant is_closing_order(@closing_order.items(), @open)
+    invariant every other, window in @open { (old @open).get(other) == window }
+    invariant every other, window in old @open {
+      @open.has(other) or now - window.opened_at > @skew
+    }
+
+    invariant @faults.a.missing + count_missing(@open, :a, now, @skew)
+      == old @faults.a.missing + count_missing(old @open, :a, now, @skew)
+    invariant @faults.b.missing + count_missing(@open, :b, now, @skew)
+      == old @faults.b.missing + count_missing(old @open, :b, now, @skew)
 
     has_copy = @open[sequence].has_copy
     if not has_copy.a { @faults.a.missing += 1 }
@@ -160,6 +215,15 @@ pub fn Arbiter.advance(edit self, now: MonotonicTime) fails TimeWentBack {
     @open.swap_remove(sequence)
     @closing_order.pop_front()
   }
+}
+
+spec fn count_missing(
+  open: Map<u64, Window>,
+  channel: Channel,
+  now: MonotonicTime,
+  skew: Skew,
+) -> Int {
+  open.values().count(window => now - window.opened_at > skew and not window.has_copy.on(channel))
 }
 
 // A channel's counts, as of the latest time that the arbiter was given.

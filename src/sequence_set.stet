@@ -9,7 +9,9 @@ data Run { first: u64, last: u64 }
 pub type SequenceSet { runs: List<Run> }
   claim every run in @runs { run.first <= run.last }
   // The runs are in order, with gaps between them.
-  claim every j in 0..@runs.size { every i in 0..j { @runs[i].last + 1 < @runs[j].first } }
+  claim every j in 0..@runs.size {
+    every i in 0..j { @runs[i].last + 1 < @runs[j].first }
+  }
 
 pub spec fn SequenceSet.has(self, number: u64) -> Bool {
   any run in @runs { run.first <= number <= run.last }
