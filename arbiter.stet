@@ -59,9 +59,9 @@ TimeWentBack is Shown {
   fn text(self) -> Text { "the time given to the arbiter went back by {@amount}" }
 }
 
-data PerChannel<T> { a: T, b: T }
+internal data PerChannel<T> { a: T, b: T }
 
-fn PerChannel.on(self, channel: Channel) -> edit T {
+internal fn PerChannel.on(self, channel: Channel) -> edit T {
   match channel {
     :a => @a
     :b => @b
@@ -69,7 +69,7 @@ fn PerChannel.on(self, channel: Channel) -> edit T {
 }
 
 // A frame whose first copy arrived no more than the skew ago.
-data Window {
+internal data Window {
   opened_at: MonotonicTime,
   delivered: List<u8>? = none,
   has_copy: PerChannel<Bool> = PerChannel { a: false, b: false },
@@ -232,3 +232,9 @@ pub fn Arbiter.counts(self, channel: Channel) -> Counts { @faults.on(channel) }
 // How many sequence numbers, between the lowest and the highest so far, neither channel has
 // brought. If the transmitter counts in ones, these frames are lost on both, or still on their way.
 pub fn Arbiter.skipped(self) -> u64 { @seen.count_in_gaps() }
+
+// These let proved.stet describe the arbiter's state, without being able to change it.
+
+internal spec fn Arbiter.has_seen(self, sequence: u64) -> Bool { @seen.has(sequence) }
+
+internal spec fn Arbiter.window(self, sequence: u64) -> Window? { @open.get(sequence) }

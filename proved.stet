@@ -1,0 +1,116 @@
+// The spec's rules, proved for every order of arrival. Nothing here runs, and users can't import
+// it.
+//
+// A Recording passes each call on to a real arbiter, and logs what went in and what came out. Its
+// claims hold after any series of calls, and state the rules in terms of that log alone.
+
+must be proved
+
+import ./arbiter { Arbiter, Channel, Frame, Outcome, Skew, TimeWentBack, Validity, Window }
+
+data Entry {
+  channel: Channel,
+  sequence: u64,
+  payload: List<u8>,
+  validity: Validity,
+  time: MonotonicTime,
+  outcome: Outcome,
+}
+
+pub type Recording { arbiter: Arbiter, log: List<Entry> }
+  // No sequence number is delivered twice.
+  claim every j in 0..@log.size {
+    every i in 0..j {
+      if @log[i].outcome is :deliver and @log[j].outcome is :deliver {
+        @log[i].sequence != @log[j].sequence
+      }
+    }
+  }
+
+  // Every delivered copy passed the check.
+  claim every entry in @log {
+    if entry.outcome is :deliver { entry.validity is :valid }
+  }
+
+  // The rest tie the arbiter's state to the log.
+  claim every entry in @log {
+    entry.time <= @arbiter.now
+      and (entry.validity is :unreadable or @arbiter.has_seen(entry.sequence))
+  }
+
+  claim every sequence: u64 {
+    if @arbiter.window(sequence) is some(window) {
+      describes(window, @log, sequence)
+    } else {
+      not @arbiter.has_seen(sequence) or has_closed(@log, sequence, @arbiter.now, @arbiter.skew)
+    }
+  }
+
+pub fn Recording.new(skew: Skew) -> Recording { Recording { arbiter: Arbiter.new(skew), log: [] } }
+
+pub fn Recording.advance(edit self, now: MonotonicTime) fails TimeWentBack { @arbiter.advance(now) }
+
+// `validity` stands for whatever the application's check says of this copy.
+pub fn Recording.receive(
+  edit self,
+  channel: Channel,
+  frame: Frame,
+  now: MonotonicTime,
+  validity: Validity,
+) -> Outcome fails TimeWentBack {
+  spec is_late =
+    validity is not :unreadable and has_closed(old @log, frame.sequence, now, old @arbiter.skew)
+
+  claim fails == (now < old @arbiter.now)
+
+  // A copy is late exactly when an earlier copy of its frame came more than the skew before it.
+  claim if succeeds { (result is :late) == is_late }
+
+  // Otherwise, it's bad exactly when it fails the check.
+  claim if succeeds { (result is :bad) == (validity is not :valid and not is_late) }
+
+  // It's delivered exactly when it's in time, and is the frame's first valid copy.
+  claim if succeeds {
+    (result is :deliver)
+      == (validity is :valid and not is_late and not has_valid_copy(old @log, frame.sequence))
+  }
+
+  outcome = @arbiter.receive(channel, frame, now, _ => validity)
+  @log.push(Entry {
+    channel,
+    sequence: frame.sequence,
+    payload: frame.payload,
+    validity,
+    time: now,
+    outcome,
+  })
+
+  outcome
+}
+
+spec fn Entry.is_copy_of(self, sequence: u64) -> Bool {
+  @sequence == sequence and @validity is not :unreadable
+}
+
+spec fn Entry.is_valid_copy_of(self, sequence: u64) -> Bool {
+  @sequence == sequence and @validity is :valid
+}
+
+spec fn has_closed(log: [Entry], sequence: u64, now: MonotonicTime, skew: Skew) -> Bool {
+  any entry in log { entry.is_copy_of(sequence) and now - entry.time > skew }
+}
+
+spec fn has_valid_copy(log: [Entry], sequence: u64) -> Bool {
+  any entry in log { entry.is_valid_copy_of(sequence) }
+}
+
+// Whether an open window holds what the log says of its frame.
+spec fn describes(window: Window, log: [Entry], sequence: u64) -> Bool {
+  (any entry in log {
+    entry.is_copy_of(sequence) and entry.time == window.opened_at
+  })
+    and (every entry in log {
+      if entry.is_copy_of(sequence) { entry.time >= window.opened_at }
+    })
+    and (window.delivered is not none) == has_valid_copy(log, sequence)
+}
