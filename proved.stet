@@ -32,6 +32,37 @@ pub type Recording { arbiter: Arbiter, log: List<Entry> }
     if entry.outcome is :deliver { entry.validity is :valid }
   }
 
+  // One broken cable loses nothing. However many unreadable copies arrive, with whatever numbers, a
+  // frame that has a valid copy is delivered, unless a damaged copy came too long before that one.
+  claim every entry in @log {
+    if entry.validity is :valid {
+      any other in @log {
+        other.sequence == entry.sequence
+          and (other.outcome is :deliver
+            or (other.validity is :damaged and entry.time - other.time > @arbiter.skew))
+      }
+    }
+  }
+
+  // No alarm is false: two valid copies of its frame really differ, and came close together.
+  claim every alarm in @log {
+    if alarm.outcome is :disagreement {
+      any x in @log {
+        any y in @log {
+          contradict(x, y, alarm.sequence) and 0s <= x.time - y.time <= @arbiter.skew
+        }
+      }
+    }
+  }
+
+  // Each bad copy and each late one is counted, against its own channel.
+  claim every channel: Channel {
+    @arbiter.counts(channel).bad
+        == @log.count(entry => entry.channel == channel and entry.validity is not :valid)
+      and @arbiter.counts(channel).late
+        == @log.count(entry => entry.channel == channel and entry.outcome is :late)
+  }
+
   // The rest tie the arbiter's state to the log.
   claim every entry in @log {
     entry.time <= @arbiter.now
@@ -75,6 +106,15 @@ pub fn Recording.receive(
       == (validity is :valid and not is_late and not has_valid_copy(old @log, frame.sequence))
   }
 
+  // It raises the alarm exactly when it's in time, and is the first to show that the channels
+  // differ.
+  claim if succeeds {
+    (result is :disagreement)
+      == (not is_late
+        and disagrees(@log, frame.sequence)
+        and not disagrees(old @log, frame.sequence))
+  }
+
   outcome = @arbiter.receive(channel, frame, now, _ => validity)
   @log.push(Entry {
     channel,
@@ -104,6 +144,19 @@ spec fn has_valid_copy(log: [Entry], sequence: u64) -> Bool {
   any entry in log { entry.is_valid_copy_of(sequence) }
 }
 
+spec fn contradict(x: Entry, y: Entry, sequence: u64) -> Bool {
+  x.is_valid_copy_of(sequence)
+    and y.is_valid_copy_of(sequence)
+    and x.channel != y.channel
+    and x.payload != y.payload
+}
+
+spec fn disagrees(log: [Entry], sequence: u64) -> Bool {
+  any x in log {
+    any y in log { contradict(x, y, sequence) }
+  }
+}
+
 // Whether an open window holds what the log says of its frame.
 spec fn describes(window: Window, log: [Entry], sequence: u64) -> Bool {
   (any entry in log {
@@ -112,5 +165,18 @@ spec fn describes(window: Window, log: [Entry], sequence: u64) -> Bool {
     and (every entry in log {
       if entry.is_copy_of(sequence) { entry.time >= window.opened_at }
     })
-    and (window.delivered is not none) == has_valid_copy(log, sequence)
+    and window.has_valid_copy.a
+      == (any entry in log { entry.is_valid_copy_of(sequence) and entry.channel is :a })
+    and window.has_valid_copy.b
+      == (any entry in log { entry.is_valid_copy_of(sequence) and entry.channel is :b })
+    and if window.delivered is some(payload) {
+      (any entry in log {
+        entry.is_valid_copy_of(sequence) and entry.outcome is :deliver and entry.payload == payload
+      })
+        and window.is_mixed == (any entry in log {
+          entry.is_valid_copy_of(sequence) and entry.payload != payload
+        })
+    } else {
+      not window.is_mixed and not has_valid_copy(log, sequence)
+    }
 }
