@@ -110,6 +110,7 @@ pub unique type Arbiter {
     @seen.has(sequence) and window.opened_at <= @now and @now - window.opened_at <= @skew
   }
   claim is_closing_order(@closing_order.items(), @open)
+  claim every method { @skew == old @skew }
 
 // Whether the list has each open window once, oldest first.
 spec fn is_closing_order(order: [u64], open: Map<u64, Window>) -> Bool {
@@ -123,6 +124,9 @@ spec fn is_closing_order(order: [u64], open: Map<u64, Window>) -> Bool {
 }
 
 pub fn Arbiter.new(skew: Skew) -> Arbiter {
+  claim result.skew == skew and result.now == MonotonicTime.distant_past()
+  claim every channel: Channel { result.counts(channel) == Counts {} }
+
   Arbiter {
     skew,
     now: MonotonicTime.distant_past(),
@@ -143,7 +147,7 @@ pub fn Arbiter.receive(
   check: readonly fn(Frame) -> Validity,
 ) -> Outcome fails TimeWentBack {
   claim fails == (now < old @now)
-  claim if fails { identical(self, old self) }
+  claim if fails { identical(self, old self) } else { @now == now }
   claim if succeeds and result is :deliver { check(frame) is :valid }
 
   validity = check(frame)
