@@ -12,3 +12,9 @@
 4. The alarm is raised exactly when valid copies of a frame came on both channels, inside its window, with different payloads.
 5. A copy that arrives after its window has closed is counted as late, and is never delivered.
 6. Each missing or bad copy is counted, and only against the channel that it belongs to.
+
+## Other rules
+- A copy is missing if its frame's window closes with no valid or damaged copy from that channel. So a copy that's unreadable or late is counted as missing too, unless the channel brought another in time.
+- A damaged copy that arrives late is counted as both bad and late. An unreadable copy is never late, since its frame isn't known.
+- A channel may repeat a frame. A good repeat can stand in for a bad copy, and every valid copy inside the window is compared. A channel that only contradicts itself raises no alarm until the other has a valid copy.
+- The check is called once for each copy, even one that turns out to be late or is refused for its time.
