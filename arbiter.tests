@@ -156,3 +156,27 @@ test "a number that neither channel brought is skipped, until it turns up" {
   expect bus.good(:b, 11, "go", 1s) == :deliver
   expect bus.skipped() == 1
 }
+
+// These lie around the sizes where a buffer or a narrow counter would end.
+const payload_sizes = [1, 8, 9, 64, 65, 255, 256, 257, 1500, 65_535, 65_536, 65_537]
+
+test "the check sees the whole copy, so a fault in its last byte is caught" {
+  var bus = Arbiter.new(5ms)
+  sent = List.filled(each(payload_sizes), u8(7))
+  var garbled = copy sent
+  garbled[sent.size - 1] = 0
+  for (payload, outcome) in [(garbled, Outcome.bad), (sent, Outcome.deliver)] {
+    expect bus.receive(:a, Frame { sequence: u64.max_value(), payload }, at(0ms), frame => {
+      expect frame.sequence == u64.max_value() and frame.payload == payload
+      if frame.payload.has(0) { :damaged } else { :valid }
+    }) == outcome
+  }
+}
+
+test "long payloads that differ only in their last byte raise the alarm" {
+  var bus = Arbiter.new(5ms), payload = List.filled(each(payload_sizes), u8(7))
+  expect bus.receive(:a, Frame { sequence: 1, payload }, at(0ms), _ => :valid) == :deliver
+  expect bus.receive(:b, Frame { sequence: 1, payload }, at(0ms), _ => :valid) == :duplicate
+  payload[payload.size - 1] = 0
+  expect bus.receive(:b, Frame { sequence: 1, payload }, at(0ms), _ => :valid) == :disagreement
+}

@@ -8,6 +8,20 @@ must be proved
 
 import ./arbiter { Arbiter, Channel, Frame, Outcome, Skew, TimeWentBack, Validity, Window }
 
+// A function that takes a closure is only proved for the closures that it's passed. So this stands
+// for any application's check, as a table of its answers. The proofs hold for every such table,
+// including one that accepts a frame's first bytes and refuses the whole.
+pub data Check { answers: List<Answer>, otherwise: Validity }
+
+pub data Answer { sequence: u64, payload: List<u8>, validity: Validity }
+
+fn Check.of(self, frame: Frame) -> Validity {
+  @answers.first_where(
+    it => it.sequence == frame.sequence and it.payload == frame.payload
+  )?.validity else @otherwise
+}
+
+// `validity` is what the check says of the whole copy, whatever the arbiter may have asked it.
 data Entry {
   channel: Channel,
   sequence: u64,
@@ -81,14 +95,14 @@ pub fn Recording.new(skew: Skew) -> Recording { Recording { arbiter: Arbiter.new
 
 pub fn Recording.advance(edit self, now: MonotonicTime) fails TimeWentBack { @arbiter.advance(now) }
 
-// `validity` stands for whatever the application's check says of this copy.
 pub fn Recording.receive(
   edit self,
   channel: Channel,
   frame: Frame,
   now: MonotonicTime,
-  validity: Validity,
+  check: Check,
 ) -> Outcome fails TimeWentBack {
+  spec validity = check.of(frame)
   spec is_late =
     validity is not :unreadable and has_closed(old @log, frame.sequence, now, old @arbiter.skew)
 
@@ -115,12 +129,12 @@ pub fn Recording.receive(
         and not disagrees(old @log, frame.sequence))
   }
 
-  outcome = @arbiter.receive(channel, frame, now, _ => validity)
+  outcome = @arbiter.receive(channel, frame, now, shown => check.of(shown))
   @log.push(Entry {
     channel,
     sequence: frame.sequence,
     payload: frame.payload,
-    validity,
+    validity: check.of(frame),
     time: now,
     outcome,
   })

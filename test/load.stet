@@ -1,5 +1,9 @@
 // Runs long and crowded traffic through the arbiter, checks the totals, and prints the time taken.
-import arbiter { Arbiter, Counts, Frame }
+import arbiter { Arbiter, Counts, Frame, Validity }
+
+fn check(frame: Frame) -> Validity {
+  if frame.payload.size == 64 { :valid } else { :unreadable }
+}
 
 // Sends frames 1 us apart, numbered `stride` apart. Each copy on b follows 100 frames behind its
 // twin, except that every tenth is lost.
@@ -11,12 +15,12 @@ fn run(name: Str, frames: Int, skew: Duration, stride: Int) {
     now = start + n * 1us
     if n < frames {
       frame = Frame { sequence: u64(n * stride), payload }
-      if bus.receive(:a, frame, now, _ => :valid) is :deliver { delivered += 1 }
+      if bus.receive(:a, frame, now, check) is :deliver { delivered += 1 }
     }
 
     if n >= 100 and n % 10 != 0 {
       frame = Frame { sequence: u64((n - 100) * stride), payload }
-      if bus.receive(:b, frame, now, _ => :valid) is :duplicate { duplicates += 1 }
+      if bus.receive(:b, frame, now, check) is :duplicate { duplicates += 1 }
     }
   }
 
