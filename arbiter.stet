@@ -235,10 +235,16 @@ pub fn Arbiter.counts(self, channel: Channel) -> Counts { @faults.on(channel) }
 
 // How many sequence numbers, between the lowest and the highest so far, neither channel has
 // brought. If the transmitter counts in ones, these frames are lost on both, or still on their way.
-pub fn Arbiter.skipped(self) -> u64 { @seen.count_in_gaps() }
+pub fn Arbiter.skipped(self) -> u64 {
+  claim result == range_list(0, 1 << 64).count(number => @is_in_gap(number))
+
+  @seen.count_in_gaps()
+}
 
 // These let proved.stet describe the arbiter's state, without being able to change it.
 
 internal spec fn Arbiter.has_seen(self, sequence: u64) -> Bool { @seen.has(sequence) }
+
+internal spec fn Arbiter.is_in_gap(self, number: Int) -> Bool { @seen.is_in_gap(number) }
 
 internal spec fn Arbiter.window(self, sequence: u64) -> Window? { @open.get(sequence) }

@@ -180,3 +180,14 @@ test "long payloads that differ only in their last byte raise the alarm" {
   payload[payload.size - 1] = 0
   expect bus.receive(:b, Frame { sequence: 1, payload }, at(0ms), _ => :valid) == :disagreement
 }
+
+test "a damaged copy's number isn't skipped, and an unreadable one's changes nothing" {
+  var bus = Arbiter.new(5ms)
+  for sequence in [u64(10), 13] { expect bus.good(:a, sequence, "go", 0ms) == :deliver }
+  for sequence in [u64(0), 11, 99] { expect bus.unreadable(:b, sequence, 0ms) == :bad }
+  expect bus.skipped() == 2
+  expect bus.damaged(:b, 11, 0ms) == :bad
+  expect bus.skipped() == 1
+  expect bus.damaged(:b, u64.max_value(), 0ms) == :bad
+  expect bus.skipped() == u64.max_value() - 13
+}

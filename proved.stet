@@ -142,7 +142,22 @@ pub fn Recording.receive(
   outcome
 }
 
-spec fn Entry.is_copy_of(self, sequence: u64) -> Bool {
+pub fn Recording.skipped(self) -> u64 {
+  // It counts each number that no copy has brought, though copies have brought a lower and a
+  // higher.
+  claim result == range_list(0, 1 << 64).count(number => is_skipped(@log, number))
+
+  prove every number: u64 { @arbiter.has_seen(number) == has_copy(@log, number) }
+  prove every number in 0..1 << 64 { @arbiter.is_in_gap(number) == is_skipped(@log, number) }
+  proof count_same(
+    range_list(0, 1 << 64),
+    number => @arbiter.is_in_gap(number),
+    number => is_skipped(@log, number),
+  )
+  @arbiter.skipped()
+}
+
+spec fn Entry.is_copy_of(self, sequence: Int) -> Bool {
   @sequence == sequence and @validity is not :unreadable
 }
 
@@ -152,6 +167,16 @@ spec fn Entry.is_valid_copy_of(self, sequence: u64) -> Bool {
 
 spec fn has_closed(log: [Entry], sequence: u64, now: MonotonicTime, skew: Skew) -> Bool {
   any entry in log { entry.is_copy_of(sequence) and now - entry.time > skew }
+}
+
+spec fn has_copy(log: [Entry], sequence: Int) -> Bool {
+  any entry in log { entry.is_copy_of(sequence) }
+}
+
+spec fn is_skipped(log: [Entry], number: Int) -> Bool {
+  not has_copy(log, number)
+    and (any lower: u64 { lower < number and has_copy(log, lower) })
+    and (any higher: u64 { higher > number and has_copy(log, higher) })
 }
 
 spec fn has_valid_copy(log: [Entry], sequence: u64) -> Bool {

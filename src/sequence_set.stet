@@ -13,7 +13,7 @@ pub type SequenceSet { runs: List<Run> }
     every i in 0..j { @runs[i].last + 1 < @runs[j].first }
   }
 
-pub spec fn SequenceSet.has(self, number: u64) -> Bool {
+pub spec fn SequenceSet.has(self, number: Int) -> Bool {
   any run in @runs { run.first <= number <= run.last }
 }
 
@@ -47,9 +47,43 @@ pub fn SequenceSet.add(edit self, number: u64) -> Bool {
   true
 }
 
+// Whether the number is absent, with a member on each side of it.
+pub spec fn SequenceSet.is_in_gap(self, number: Int) -> Bool {
+  not @has(number)
+    and (any lower: u64 { lower < number and @has(lower) })
+    and (any higher: u64 { higher > number and @has(higher) })
+}
+
 // How many numbers between the lowest member and the highest aren't in the set.
 pub fn SequenceSet.count_in_gaps(self) -> u64 {
+  claim result == range_list(0, 1 << 64).count(number => @is_in_gap(number))
+
+  if @runs.is_empty() { return 0 }
   var total: u64 = 0
-  for at in 1..@runs.size { total += @runs[at].first - @runs[at - 1].last - 1 }
+  proof count_none(self, 0, @runs[0].last + 1)
+  for at in 1..@runs.size {
+    invariant total == @gaps_in(0, @runs[at - 1].last + 1)
+    invariant total <= @runs[at - 1].last
+
+    proof count_all(self, @runs[at - 1].last + 1, @runs[at].first)
+    proof count_none(self, @runs[at].first, @runs[at].last + 1)
+    total += @runs[at].first - @runs[at - 1].last - 1
+  }
+
+  proof count_none(self, @runs[@runs.size - 1].last + 1, 1 << 64)
   total
+}
+
+spec fn SequenceSet.gaps_in(self, from: Int, to: Int) -> Int {
+  range_list(from, to).count(number => @is_in_gap(number))
+}
+
+proof fn count_none(set: SequenceSet, from: Int, to: Int) {
+  require 0 <= from <= to, every number in from..to { not set.is_in_gap(number) }
+  claim set.gaps_in(0, to) == set.gaps_in(0, from)
+}
+
+proof fn count_all(set: SequenceSet, from: Int, to: Int) {
+  require 0 <= from <= to, every number in from..to { set.is_in_gap(number) }
+  claim set.gaps_in(0, to) == set.gaps_in(0, from) + to - from
 }

@@ -58,6 +58,13 @@ fn Model.counts(self, channel: Channel) -> Counts {
   }
 }
 
+fn Model.skipped(self) -> Int {
+  brought = @history.filter(it => it.sent.validity != :unreadable).map(it => Int(it.sent.sequence))
+  lowest = brought.min() else return 0
+  highest = brought.max() else return 0
+  highest - lowest + 1 - Set.of(brought).size
+}
+
 fn clock(time: Int) -> MonotonicTime { MonotonicTime.distant_past() + 1h + time * 1us }
 
 fn give(edit bus: Arbiter, sent: Sent, time: Int) -> Outcome {
@@ -83,6 +90,7 @@ fn compare(skew: Few, steps: [Step]) {
     }
 
     for channel in Channel.all { expect bus.counts(channel) == model.counts(channel) }
+    expect bus.skipped() == model.skipped()
   }
 }
 
