@@ -247,4 +247,11 @@ internal spec fn Arbiter.has_seen(self, sequence: u64) -> Bool { @seen.has(seque
 
 internal spec fn Arbiter.is_in_gap(self, number: Int) -> Bool { @seen.is_in_gap(number) }
 
+internal spec fn Arbiter.open_windows(self) -> [MapEntry<u64, Window>] { @open.entry_list() }
+
 internal spec fn Arbiter.window(self, sequence: u64) -> Window? { @open.get(sequence) }
+
+// What advancing to `now` would add to the channel's missing count.
+internal spec fn Arbiter.count_due(self, channel: Channel, now: MonotonicTime) -> Int {
+  count_missing(@open, channel, now, @skew)
+}

@@ -139,6 +139,14 @@ test "a damaged copy is bad, and an unreadable one leaves its frame's copy missi
   expect bus.counts(:a) == Counts { bad: 1 } and bus.counts(:b) == Counts { bad: 1, missing: 1 }
 }
 
+test "an empty copy counts as its channel's copy" {
+  var bus = Arbiter.new(5ms)
+  validity = each(Validity.valid, Validity.damaged)
+  _ = bus.receive(:a, Frame { sequence: 1, payload: [] }, at(0ms), _ => validity)
+  bus.advance(at(1s))
+  expect bus.counts(:a).missing == 0 and bus.counts(:b).missing == 1
+}
+
 test "a late copy stays counted as missing, and may be bad as well" {
   var bus = Arbiter.new(5ms)
   expect bus.good(:a, 1, "go", 0ms) == :deliver

@@ -8,6 +8,8 @@ must be proved
 
 import ./arbiter { Arbiter, Channel, Frame, Outcome, Skew, TimeWentBack, Validity, Window }
 
+part proofs/missing
+
 // A function that takes a closure is only proved for the closures that it's passed. So this stands
 // for any application's check, as a table of its answers. The proofs hold for every such table,
 // including one that accepts a frame's first bytes and refuses the whole.
@@ -77,6 +79,11 @@ pub type Recording { arbiter: Arbiter, log: List<Entry> }
         == @log.count(entry => entry.channel == channel and entry.outcome is :late)
   }
 
+  // A channel's missing count is the number of frames whose windows have closed without its copy.
+  claim every channel: Channel {
+    @arbiter.counts(channel).missing == count_missing(@log, channel, @arbiter.now, @arbiter.skew)
+  }
+
   // The rest tie the arbiter's state to the log.
   claim every entry in @log {
     entry.time <= @arbiter.now
@@ -91,9 +98,15 @@ pub type Recording { arbiter: Arbiter, log: List<Entry> }
     }
   }
 
-pub fn Recording.new(skew: Skew) -> Recording { Recording { arbiter: Arbiter.new(skew), log: [] } }
+pub fn Recording.new(skew: Skew) -> Recording {
+  proof none_missing_at_first(MonotonicTime.distant_past(), skew)
+  Recording { arbiter: Arbiter.new(skew), log: [] }
+}
 
-pub fn Recording.advance(edit self, now: MonotonicTime) fails TimeWentBack { @arbiter.advance(now) }
+pub fn Recording.advance(edit self, now: MonotonicTime) fails TimeWentBack {
+  proof missing_after_wait(self, now)
+  @arbiter.advance(now)
+}
 
 pub fn Recording.receive(
   edit self,
@@ -129,6 +142,7 @@ pub fn Recording.receive(
         and not disagrees(old @log, frame.sequence))
   }
 
+  proof missing_after_wait(self, now)
   outcome = @arbiter.receive(channel, frame, now, shown => check.of(shown))
   @log.push(Entry {
     channel,
@@ -139,6 +153,7 @@ pub fn Recording.receive(
     outcome,
   })
 
+  proof missing_after_copy(old @log, @log[@log.size - 1], @arbiter.skew)
   outcome
 }
 
@@ -165,12 +180,31 @@ spec fn Entry.is_valid_copy_of(self, sequence: u64) -> Bool {
   @sequence == sequence and @validity is :valid
 }
 
-spec fn has_closed(log: [Entry], sequence: u64, now: MonotonicTime, skew: Skew) -> Bool {
+spec fn has_closed(log: [Entry], sequence: Int, now: MonotonicTime, skew: Skew) -> Bool {
   any entry in log { entry.is_copy_of(sequence) and now - entry.time > skew }
 }
 
 spec fn has_copy(log: [Entry], sequence: Int) -> Bool {
   any entry in log { entry.is_copy_of(sequence) }
+}
+
+// Whether the frame's window has closed, and none of this channel's copies came before it did.
+spec fn is_missing(
+  log: [Entry],
+  sequence: Int,
+  channel: Channel,
+  now: MonotonicTime,
+  skew: Skew,
+) -> Bool {
+  has_closed(log, sequence, now, skew) and every entry in log {
+    if entry.is_copy_of(sequence) and entry.channel == channel {
+      has_closed(log, sequence, entry.time, skew)
+    }
+  }
+}
+
+spec fn count_missing(log: [Entry], channel: Channel, now: MonotonicTime, skew: Skew) -> Int {
+  range_list(0, 1 << 64).count(sequence => is_missing(log, sequence, channel, now, skew))
 }
 
 spec fn is_skipped(log: [Entry], number: Int) -> Bool {
@@ -204,6 +238,10 @@ spec fn describes(window: Window, log: [Entry], sequence: u64) -> Bool {
     and (every entry in log {
       if entry.is_copy_of(sequence) { entry.time >= window.opened_at }
     })
+    and window.has_copy.a
+      == (any entry in log { entry.is_copy_of(sequence) and entry.channel is :a })
+    and window.has_copy.b
+      == (any entry in log { entry.is_copy_of(sequence) and entry.channel is :b })
     and window.has_valid_copy.a
       == (any entry in log { entry.is_valid_copy_of(sequence) and entry.channel is :a })
     and window.has_valid_copy.b

@@ -6,7 +6,13 @@ import arbiter { Arbiter, Channel, Counts, Frame, Outcome, TimeWentBack, Validit
 type Few = Int where 0 <= it <= 3
 type Pause = Int where -1 <= it <= 2
 
-data Sent { channel: Channel, sequence: Few, payload: Bool, validity: Validity }
+table Payload | text: Str {
+  go          | "go"
+  no          | "no"
+  empty       | ""
+}
+
+data Sent { channel: Channel, sequence: Few, payload: Payload, validity: Validity }
 type Step = arrive(Pause, Sent) | wait(Pause)
 
 data Arrival { sent: Sent, time: Int }
@@ -68,7 +74,7 @@ fn Model.skipped(self) -> Int {
 fn clock(time: Int) -> MonotonicTime { MonotonicTime.distant_past() + 1h + time * 1us }
 
 fn give(edit bus: Arbiter, sent: Sent, time: Int) -> Outcome {
-  frame = Frame { sequence: u64(sent.sequence), payload: if sent.payload { "go" } else { "no" } }
+  frame = Frame { sequence: u64(sent.sequence), payload: sent.payload.text }
   bus.receive(sent.channel, frame, clock(time), _ => sent.validity)
 }
 
@@ -103,7 +109,7 @@ test "every way for three copies of a frame to arrive matches the model" {
   var choices = List<Step>()
   for channel in Channel.all {
     for validity in Validity.all {
-      for payload in [false, true] {
+      for payload in Payload.all {
         sent = Sent { channel, sequence: 1, payload, validity }
         for pause in 0..=1 { choices.push(:arrive(pause, sent)) }
       }
