@@ -49,6 +49,9 @@ pub data Counts {
   late: Int = 0,
 }
 
+// The counts only grow here, so that proved.stet can allow this overflow and no other panic.
+internal fn add_one(edit count: Int) { count += 1 }
+
 // How far apart the copies of a frame may arrive. Copies exactly that far apart are in time.
 pub type Skew = Duration where it >= 0s
 
@@ -126,6 +129,7 @@ spec fn is_closing_order(order: [u64], open: Map<u64, Window>) -> Bool {
 pub fn Arbiter.new(skew: Skew) -> Arbiter {
   claim result.skew == skew and result.now == MonotonicTime.distant_past()
   claim every channel: Channel { result.counts(channel) == Counts {} }
+  claim never panics
 
   Arbiter {
     skew,
@@ -152,7 +156,7 @@ pub fn Arbiter.receive(
 
   validity = check(frame)
   @advance(now)
-  if validity is not :valid { @faults.on(channel).bad += 1 }
+  if validity is not :valid { add_one(edit @faults.on(channel).bad) }
 
   // A garbled number mustn't open a window, or the real frame with that number would be late.
   if validity is :unreadable { return :bad }
@@ -163,7 +167,7 @@ pub fn Arbiter.receive(
   }
 
   edit window = @open.get(frame.sequence) else {
-    @faults.on(channel).late += 1
+    add_one(edit @faults.on(channel).late)
     return :late
   }
 
@@ -177,6 +181,7 @@ pub fn Arbiter.receive(
 pub fn Arbiter.advance(edit self, now: MonotonicTime) fails TimeWentBack {
   claim fails == (now < old @now)
   claim if fails { identical(self, old self) }
+  claim never panics except [add_one]
 
   // Just the windows that have run out are closed, and each adds to the count of a silent channel.
   claim if succeeds {
@@ -214,8 +219,8 @@ pub fn Arbiter.advance(edit self, now: MonotonicTime) fails TimeWentBack {
       == old @faults.b.missing + count_missing(old @open, :b, now, @skew)
 
     has_copy = @open[sequence].has_copy
-    if not has_copy.a { @faults.a.missing += 1 }
-    if not has_copy.b { @faults.b.missing += 1 }
+    if not has_copy.a { add_one(edit @faults.a.missing) }
+    if not has_copy.b { add_one(edit @faults.b.missing) }
     @open.swap_remove(sequence)
     @closing_order.pop_front()
   }
@@ -231,12 +236,17 @@ spec fn count_missing(
 }
 
 // A channel's counts, as of the latest time that the arbiter was given.
-pub fn Arbiter.counts(self, channel: Channel) -> Counts { @faults.on(channel) }
+pub fn Arbiter.counts(self, channel: Channel) -> Counts {
+  claim never panics
+
+  @faults.on(channel)
+}
 
 // How many sequence numbers, between the lowest and the highest so far, neither channel has
 // brought. If the transmitter counts in ones, these frames are lost on both, or still on their way.
 pub fn Arbiter.skipped(self) -> u64 {
   claim result == range_list(0, 1 << 64).count(number => @is_in_gap(number))
+  claim never panics
 
   @seen.count_in_gaps()
 }

@@ -6,7 +6,7 @@
 
 must be proved
 
-import ./arbiter { Arbiter, Channel, Frame, Outcome, Skew, TimeWentBack, Validity, Window }
+import ./arbiter { Arbiter, Channel, Frame, Outcome, Skew, TimeWentBack, Validity, Window, add_one }
 
 part proofs/missing
 
@@ -170,6 +170,21 @@ pub fn Recording.skipped(self) -> u64 {
     number => is_skipped(@log, number),
   )
   @arbiter.skipped()
+}
+
+// The claims above are about calls that return, so a call that panicked would keep them all. This
+// rules that out for `receive`, unless a count overflows. The arbiter's other calls claim it
+// themselves, but `receive` can't, since an application's own check may panic.
+pub fn receive_never_panics(
+  edit arbiter: Arbiter,
+  channel: Channel,
+  frame: Frame,
+  now: MonotonicTime,
+  check: Check,
+) fails TimeWentBack {
+  claim never panics except [add_one]
+
+  _ = arbiter.receive(channel, frame, now, shown => check.of(shown))
 }
 
 spec fn Entry.is_copy_of(self, sequence: Int) -> Bool {
