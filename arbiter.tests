@@ -1,3 +1,6 @@
+import sim
+import tasks
+
 fn at(time: Duration) -> MonotonicTime { MonotonicTime.distant_past() + 1h + time }
 
 fn Arbiter.good(
@@ -198,4 +201,32 @@ test "a damaged copy's number isn't skipped, and an unreadable one's changes not
   expect bus.skipped() == 1
   expect bus.damaged(:b, u64.max_value(), 0ms) == :bad
   expect bus.skipped() == u64.max_value() - 13
+}
+
+// The skew is a parameter here, as it would be if it came from a setting.
+fn skew_of_new_arbiter(skew: Duration) -> Duration { tasks.isolated(() => Arbiter.new(skew).skew) }
+
+test "a negative skew is refused, by a panic" {
+  expect skew_of_new_arbiter(0s) == 0s
+  sim.allow_panics(1)
+  expect skew_of_new_arbiter(each(-1us, -5ms, -24h)) fails tasks.StopReport { reason: :panic, .. }
+}
+
+// A check can't edit a counter, so this one calls a port, whose calls a test can list.
+port Checker {
+  verdict(sequence: u64) readonly -> Validity
+}
+
+test "the check is called once for each copy, even one that's late or refused for its time" {
+  var bus = Arbiter.new(5ms)
+  validity = each(Validity.all)
+  frame = Frame { sequence: 1, payload: "go" }
+  for index, time in [0ms, 1ms, 1s, 0ms] {
+    Checker.verdict.answer_next(validity)
+    _ = bus.receive(:a, frame, at(time), it => Checker.verdict(it.sequence)) catch _ {
+      expect index == 3
+    }
+
+    expect Checker.verdict.calls.size == index + 1
+  }
 }
