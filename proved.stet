@@ -98,10 +98,7 @@ pub type Recording { arbiter: Arbiter, log: List<Entry> }
     }
   }
 
-pub fn Recording.new(skew: Skew) -> Recording {
-  proof none_missing_at_first(MonotonicTime.distant_past(), skew)
-  Recording { arbiter: Arbiter.new(skew), log: [] }
-}
+pub fn Recording.new(skew: Skew) -> Recording { Recording { arbiter: Arbiter.new(skew), log: [] } }
 
 pub fn Recording.advance(edit self, now: MonotonicTime) fails TimeWentBack {
   proof missing_after_wait(self, now)
@@ -164,11 +161,6 @@ pub fn Recording.skipped(self) -> u64 {
 
   prove every number: u64 { @arbiter.has_seen(number) == has_copy(@log, number) }
   prove every number in 0..1 << 64 { @arbiter.is_in_gap(number) == is_skipped(@log, number) }
-  proof count_same(
-    range_list(0, 1 << 64),
-    number => @arbiter.is_in_gap(number),
-    number => is_skipped(@log, number),
-  )
   @arbiter.skipped()
 }
 

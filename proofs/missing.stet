@@ -3,10 +3,6 @@
 
 part of proved
 
-proof fn none_missing_at_first(now: MonotonicTime, skew: Skew) {
-  claim every channel: Channel { count_missing([], channel, now, skew) == 0 }
-}
-
 // A copy changes nothing at the instant that it arrives, since it's either late or in an open
 // window.
 proof fn missing_after_copy(log: [Entry], entry: Entry, skew: Skew) {
@@ -14,12 +10,6 @@ proof fn missing_after_copy(log: [Entry], entry: Entry, skew: Skew) {
   claim every channel: Channel {
     count_missing(log + [entry], channel, entry.time, skew)
       == count_missing(log, channel, entry.time, skew)
-  } by {
-    count_same(
-      range_list(0, 1 << 64),
-      sequence => is_missing(log + [entry], sequence, channel, entry.time, skew),
-      sequence => is_missing(log, sequence, channel, entry.time, skew),
-    )
   }
 }
 
@@ -47,11 +37,9 @@ proof fn missing_on_channel(recording: Recording, channel: Channel, now: Monoton
   prove arbiter.count_due(channel, now)
     == windows.count(entry => is_due(entry.value, channel, now, skew))
   count_by_key(windows, window => is_due(window, channel, now, skew))
-  prove every sequence: u64 {
-    passes(windows, sequence, window => is_due(window, channel, now, skew))
-      == (arbiter.window(sequence) is some(window) and is_due(window, channel, now, skew))
-  }
 
+  // A frame is missing now if it was before, or if its open window has just run out. It can't be
+  // both.
   prove every sequence: u64 {
     Int(is_missing(log, sequence, channel, now, skew))
       == Int(is_missing(log, sequence, channel, arbiter.now, skew))
@@ -98,8 +86,6 @@ proof fn count_by_key(entries: [MapEntry<u64, Window>], test: fn(Window) -> Bool
       key => passes(entries, key, test),
       key => passes(rest, key, test),
     )
-  } else {
-    count_range(range_list(0, 1 << 64), key => passes(entries, key, test))
   }
 }
 

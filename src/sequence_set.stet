@@ -63,7 +63,6 @@ pub fn SequenceSet.count_in_gaps(self) -> u64 {
   proof count_none(self, 0, @runs[0].last + 1)
   for at in 1..@runs.size {
     invariant total == @gaps_in(0, @runs[at - 1].last + 1)
-    invariant total <= @runs[at - 1].last
 
     proof count_all(self, @runs[at - 1].last + 1, @runs[at].first)
     proof count_none(self, @runs[at].first, @runs[at].last + 1)
@@ -77,6 +76,8 @@ pub fn SequenceSet.count_in_gaps(self) -> u64 {
 spec fn SequenceSet.gaps_in(self, from: Int, to: Int) -> Int {
   range_list(from, to).count(number => @is_in_gap(number))
 }
+
+// These extend the count over a stretch that has no gaps, or is all one gap.
 
 proof fn count_none(set: SequenceSet, from: Int, to: Int) {
   require 0 <= from <= to, every number in from..to { not set.is_in_gap(number) }
