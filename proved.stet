@@ -154,6 +154,40 @@ pub fn Recording.receive(
   outcome
 }
 
+// Someone will replace a cable, or trust it, by its missing count.
+pub proof fn missing_tells_cables_apart(recording: Recording, channel: Channel) {
+  spec log = recording.log
+  spec skew = recording.arbiter.skew
+  spec missing = recording.arbiter.counts(channel).missing
+
+  // A working cable is never blamed. It's working if each frame has come on it, no more than the
+  // skew after any other copy.
+  claim if (every entry in log {
+    entry.validity is :unreadable or any own in log {
+      own.channel == channel and own.is_copy_of(entry.sequence) and every other in log {
+        if other.is_copy_of(entry.sequence) { own.time - other.time <= skew }
+      }
+    }
+  }) {
+    missing == 0
+  }
+
+  // A cable that brings only noise, or nothing, is noticed once any frame has waited out the skew.
+  claim if (every entry in log { entry.channel != channel or entry.validity is :unreadable })
+      and (any entry in log {
+        entry.validity is :valid and recording.arbiter.now - entry.time > skew
+      }) {
+    missing > 0
+  }
+
+  // Each entry's number is among those that are counted.
+  prove every entry in log { range_list(0, 1 << 64)[entry.sequence] == entry.sequence }
+  count_range(
+    range_list(0, 1 << 64),
+    sequence => is_missing(log, sequence, channel, recording.arbiter.now, skew),
+  )
+}
+
 pub fn Recording.skipped(self) -> u64 {
   // It counts each number that no copy has brought, though copies have brought a lower and a
   // higher.
