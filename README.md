@@ -63,14 +63,25 @@ A frame's *window* opens when its first valid or damaged copy arrives, and lasts
 **Cost.** A copy of a 64-byte frame takes about 0.1 µs. The arbiter keeps one payload for each open window, and 16 bytes for each gap in the numbers that it has seen, so steady traffic takes constant memory. A number that arrives out of order takes time in proportion to the gaps above it.
 
 ## What's proved
-These hold for any series of copies and waits, and any answers from the check. proved.stet states the first six.
-- No sequence number is delivered twice, and every delivered copy passed the check.
+These hold for any series of copies and waits, with payloads of any size, and any check. proved.stet runs the real arbiter beside a log of its calls, and states the rules in terms of that log.
+- No sequence number is delivered twice, and every delivered copy passed the check, as a whole.
 - A frame's first valid copy is delivered at once, unless it's late. Unreadable copies never cost a frame, whatever numbers they carry.
 - A valid or damaged copy is late exactly when it comes after its window has closed, and then it isn't delivered.
 - The alarm is raised exactly when a copy first shows that the two channels brought valid copies with different payloads inside the window.
 - A channel's `bad` count is the number of its copies that failed the check.
 - Its `late` count is the number of its copies that were late.
+- Its `missing` count is the number of frames whose windows have closed with no valid or damaged copy from it. So it stays at 0 for a channel that brings every frame in time, and rises for a dead one.
+- `skipped()` is the count of numbers that no valid or damaged copy has carried, between the lowest and the highest that one has.
 - A call fails only if its time goes back, and then nothing changes.
-- The package's own loops end, and its own code can't panic, short of a count passing 2^63.
+- The package's own loops end. The calls in the table can't panic, short of a count passing 2^63, memory running out or your check panicking.
 
-The `missing` counts and `skipped()` are only tested, the counts against a model that remembers every copy. A negative skew is caught at run time, by a panic.
+**Where the proofs stop.** They take your check's answers and your timestamps as true. A garbled number that the check calls `:valid` or `:damaged` opens that number's window, and can cost the real frame. Stet proves a function only for the closures that it's passed, so the proofs pass a check that looks its answer up in a table, by sequence number and payload, and they hold for every table. That stands for any check whose answer depends on the frame alone. A check that reads something else too, as the demo's does, is covered as long as it's called once for each copy, which is only tested.
+
+**Checked at run time.** `Arbiter.new` panics if the skew is negative.
+
+**Only tested.**
+- That panic, the amount in a `TimeWentBack`, and that the check is called exactly once for each copy.
+- That the compiler refuses to copy an arbiter, to change its fields from outside, or to pass it a check that edits a variable (test/misuse.sh).
+- The demo's outcomes, with its wire format and CRC.
+
+The outcomes, the counts and `skipped()` are also compared with a model that remembers every copy (tests/model.tests), and totals are checked over millions of frames (test/load.stet). The costs above were measured by hand.
