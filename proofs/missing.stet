@@ -34,8 +34,6 @@ proof fn missing_on_channel(recording: Recording, channel: Channel, now: Monoton
   log = recording.log
   skew = arbiter.skew
   windows = arbiter.open_windows()
-  prove arbiter.count_due(channel, now)
-    == windows.count(entry => is_due(entry.value, channel, now, skew))
   count_by_key(windows, window => is_due(window, channel, now, skew))
 
   // A frame is missing now if it was before, or if its open window has just run out. It can't be

@@ -60,11 +60,15 @@ pub fn SequenceSet.count_in_gaps(self) -> u64 {
 
   if @runs.is_empty() { return 0 }
   var total: u64 = 0
+
+  // No gap comes before the end of the first run.
   proof count_none(self, 0, @runs[0].last + 1)
   for at in 1..@runs.size {
     invariant total == @gaps_in(0, @runs[at - 1].last + 1)
 
     proof count_all(self, @runs[at - 1].last + 1, @runs[at].first)
+
+    // Every number between the two runs was in a gap, and none in this run is.
     proof count_none(self, @runs[at].first, @runs[at].last + 1)
     total += @runs[at].first - @runs[at - 1].last - 1
   }
