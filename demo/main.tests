@@ -19,3 +19,11 @@ test "every frame gets through once, and the wrong command raises the alarm" {
 
     """
 }
+
+test "a cable that's stuck high brings a bad copy, and the working one isn't blamed" {
+  var bus = Arbiter.new(2ms)
+  now = Clock.monotonic()
+  expect on_copy(edit bus, :a, List.filled(8, u8(0xFF)), now) == "bad copy"
+  bus.advance(now + 1s)
+  expect bus.counts(:a).bad == 1 and bus.counts(:b).missing == 0
+}
