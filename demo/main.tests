@@ -27,3 +27,25 @@ test "a cable that's stuck high brings a bad copy, and the working one isn't bla
   bus.advance(now + 1s)
   expect bus.counts(:a).bad == 1 and bus.counts(:b).missing == 0
 }
+
+fn is_refused(wire: [u8]) -> Bool {
+  var bus = Arbiter.new(2ms)
+  on_copy(edit bus, :a, wire, Clock.monotonic()) == "bad copy"
+}
+
+test "nothing that a broken cable makes by itself is taken for a frame" {
+  // It may repeat one byte, or stick at one level, jump to the other and come back.
+  for size in 0..=64 {
+    for byte in 0..=255 { expect is_refused(List.filled(size, u8(byte))) }
+  }
+
+  level = each(u8(0), u8(0xFF))
+  for before in 0..=16 {
+    for during in 1..=16 {
+      for after in 0..=16 {
+        wire = List.filled(before, level) + List.filled(during, ~level) + List.filled(after, level)
+        expect is_refused(wire)
+      }
+    }
+  }
+}
