@@ -2,17 +2,21 @@
 import arbiter { Arbiter, Channel, Frame, Validity }
 import crc
 
-// On the wire, a frame is a four-byte sequence number, a command, and a CRC-32 of both.
+// A plain CRC-32 won't do, since eight 0xFF bytes pass it, and a cable that's stuck high sends
+// those. So this one starts from an arbitrary value that both ends know.
+fn checksum(bytes: [u8]) -> u32 { crc.crc32(0x6B2D_94C7, bytes) }
+
+// On the wire, a frame is a four-byte sequence number, a command, and a checksum of both.
 fn encode(sequence: u32, command: Str) -> List<u8> {
   var wire = concat([sequence.be_bytes(), command])
-  wire.put_be32(crc.crc32(0, wire))
+  wire.put_be32(checksum(wire))
   wire
 }
 
 // The checksum covers the sequence number, so if it's wrong the number can't be trusted either.
 fn check(wire: [u8]) -> Validity {
   end = wire.size - 4
-  if end >= 4 and wire.be32(end) == crc.crc32(0, wire[..end]) { :valid } else { :unreadable }
+  if end >= 4 and wire.be32(end) == checksum(wire[..end]) { :valid } else { :unreadable }
 }
 
 // This is what each channel's driver calls. It returns what the controller did.
