@@ -7,8 +7,8 @@ import crc
 fn checksum(bytes: [u8]) -> u32 { crc.crc32(0x6B2D_94C7, bytes) }
 
 // On the wire, a frame is a four-byte sequence number, a command, and a checksum of both.
-fn encode(sequence: u32, command: Str) -> List<u8> {
-  var wire = concat([sequence.be_bytes(), command])
+fn encode(sequence: u64, command: Str) -> List<u8> {
+  var wire = concat([u32.wrap(sequence).be_bytes(), command])
   wire.put_be32(checksum(wire))
   wire
 }

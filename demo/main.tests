@@ -49,3 +49,11 @@ test "nothing that a broken cable makes by itself is taken for a frame" {
     }
   }
 }
+
+test "commands still get through after four billion frames" {
+  var bus = Arbiter.new(2ms)
+  start = Clock.monotonic()
+  expect on_copy(edit bus, :a, encode(1, "release"), start) == "frame 1 delivered: release"
+  expect on_copy(edit bus, :a, encode(4_294_967_297, "brake"), start + 12_000h)
+    == "frame 4294967297 delivered: brake"
+}
