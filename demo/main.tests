@@ -57,3 +57,11 @@ test "commands still get through after four billion frames" {
   expect on_copy(edit bus, :a, encode(4_294_967_297, "brake"), start + 12_000h)
     == "frame 4294967297 delivered: brake"
 }
+
+test "any frame arrives as it was sent, however long the bus has run" (count: u64, command: Text) {
+  for sequence in [count, ~count] {
+    var bus = Arbiter.new(2ms)
+    expect on_copy(edit bus, :a, encode(sequence, command), Clock.monotonic())
+      == "frame {sequence} delivered: {command}"
+  }
+}
