@@ -2,13 +2,14 @@
 import arbiter { Arbiter, Channel, Frame, Validity }
 import crc
 
-// A plain CRC-32 won't do, since eight 0xFF bytes pass it, and a cable that's stuck high sends
-// those. So this one starts from an arbitrary value that both ends know.
+// A plain CRC-32 won't do, since a cable that sticks high, drops and sticks again can pass it. So
+// this one starts from an arbitrary value that both ends know.
 fn checksum(bytes: [u8]) -> u32 { crc.crc32(0x6B2D_94C7, bytes) }
 
-// On the wire, a frame is a four-byte sequence number, a command, and a checksum of both.
+// On the wire, a frame is an eight-byte sequence number, a command, and a checksum of both. A
+// shorter number would wrap, and the arbiter would then take every frame for a late copy.
 fn encode(sequence: u64, command: Str) -> List<u8> {
-  var wire = concat([u32.wrap(sequence).be_bytes(), command])
+  var wire = concat([sequence.be_bytes(), command])
   wire.put_be32(checksum(wire))
   wire
 }
@@ -16,16 +17,16 @@ fn encode(sequence: u64, command: Str) -> List<u8> {
 // The checksum covers the sequence number, so if it's wrong the number can't be trusted either.
 fn check(wire: [u8]) -> Validity {
   end = wire.size - 4
-  if end >= 4 and wire.be32(end) == checksum(wire[..end]) { :valid } else { :unreadable }
+  if end >= 8 and wire.be32(end) == checksum(wire[..end]) { :valid } else { :unreadable }
 }
 
 // This is what each channel's driver calls. It returns what the controller did.
 fn on_copy(edit bus: Arbiter, channel: Channel, wire: [u8], now: MonotonicTime) -> Text {
   // A copy that's too short to take apart still goes to the arbiter, to be counted as bad.
-  frame = if wire.size < 8 {
+  frame = if wire.size < 12 {
     Frame { sequence: 0, payload: wire }
   } else {
-    Frame { sequence: wire.load_be32(0), payload: wire[4..wire.size - 4] }
+    Frame { sequence: wire.load_be64(0), payload: wire[8..wire.size - 4] }
   }
 
   match bus.receive(channel, frame, now, _ => check(wire)) {
@@ -40,7 +41,7 @@ fn on_copy(edit bus: Arbiter, channel: Channel, wire: [u8], now: MonotonicTime) 
 fn main() {
   // Noise turns frame 2's number into 3.
   var garbled = encode(2, "brake 20%")
-  garbled[3] ^= 1
+  garbled[7] ^= 1
 
   traffic = [
     (0ms, Channel.a, encode(1, "brake 10%")),
