@@ -254,7 +254,7 @@ pub fn Arbiter.skipped(self) -> u64 {
   claim cost.steps() <= max_reading_steps
   claim never panics
 
-  @seen.count_in_gaps()
+  @seen.count_in_gaps
 }
 
 // These let proved.stet describe the arbiter's state, without being able to change it.

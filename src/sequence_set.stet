@@ -6,7 +6,12 @@ must only panic explicitly
 // Both ends are included.
 data Run { first: u64, last: u64 }
 
-pub type SequenceSet { runs: List<Run> }
+pub type SequenceSet {
+  runs: List<Run>,
+  // How many numbers between the lowest member and the highest aren't in the set.
+  pub readonly count_in_gaps: u64,
+}
+  claim @count_in_gaps == range_list(0, 1 << 64).count(number => @is_in_gap(number))
   claim every run in @runs { run.first <= run.last }
   // The runs are in order, with gaps between them.
   claim every j in 0..@runs.size {
@@ -20,7 +25,7 @@ pub spec fn SequenceSet.has(self, number: Int) -> Bool {
 pub fn SequenceSet.new() -> SequenceSet {
   claim every number: u64 { not result.has(number) }
 
-  SequenceSet { runs: [] }
+  SequenceSet { runs: [], count_in_gaps: 0 }
 }
 
 // Returns false if the number was in the set already.
@@ -30,6 +35,7 @@ pub fn SequenceSet.add(edit self, number: u64) -> Bool {
 
   at = @runs.partition_point(run => run.last < number)
   if at < @runs.size and @runs[at].first <= number { return false }
+  @count_in_gaps = @count_in_gaps_with(number)
 
   joins_previous = at > 0 and @runs[at - 1].last + 1 == number
   joins_next = at < @runs.size and @runs[at].first - 1 == number
@@ -44,6 +50,12 @@ pub fn SequenceSet.add(edit self, number: u64) -> Bool {
     @runs.insert(at, Run { first: number, last: number })
   }
 
+  prove every other: u64 { @has(other) == (other == number or (old self).has(other)) }
+  proof count_same(
+    range_list(0, 1 << 64),
+    other => @is_in_gap(other),
+    other => (old self).is_in_gap_with(number, other),
+  )
   true
 }
 
@@ -54,41 +66,76 @@ pub spec fn SequenceSet.is_in_gap(self, number: Int) -> Bool {
     and (any higher: u64 { higher > number and @has(higher) })
 }
 
-// How many numbers between the lowest member and the highest aren't in the set.
-pub fn SequenceSet.count_in_gaps(self) -> u64 {
-  claim result == range_list(0, 1 << 64).count(number => @is_in_gap(number))
+// What `count_in_gaps` will be once a new number has been added.
+fn SequenceSet.count_in_gaps_with(self, added: u64) -> u64 {
+  proved require not @has(added)
+  claim result == range_list(0, 1 << 64).count(number => @is_in_gap_with(added, number))
 
   if @runs.is_empty() { return 0 }
-  var total: u64 = 0
-
-  // No gap comes before the end of the first run.
-  proof count_none(self, 0, @runs[0].last + 1)
-  for at in 1..@runs.size {
-    invariant total == @gaps_in(0, @runs[at - 1].last + 1)
-
-    proof count_all(self, @runs[at - 1].last + 1, @runs[at].first)
-
-    // Every number between the two runs was in a gap, and none in this run is.
-    proof count_none(self, @runs[at].first, @runs[at].last + 1)
-    total += @runs[at].first - @runs[at - 1].last - 1
+  lowest = @runs[0].first
+  highest = @runs[@runs.size - 1].last
+  prove @has(lowest) and @has(highest)
+  prove every number: u64 {
+    if @has(number) { lowest <= number <= highest }
   }
 
-  proof count_none(self, @runs[@runs.size - 1].last + 1, 1 << 64)
-  total
+  prove every number in 0..1 << 64 {
+    @is_in_gap(number) == (lowest < number < highest and not @has(number))
+  }
+
+  prove every number in 0..1 << 64 {
+    @is_in_gap_with(added, number)
+      == (min(lowest, added) < number < max(highest, added)
+        and number != added
+        and not @has(number))
+  }
+
+  if added < lowest {
+    proof count_grows(
+      number => @is_in_gap(number),
+      number => @is_in_gap_with(added, number),
+      added + 1,
+      lowest,
+      1 << 64,
+    )
+    @count_in_gaps + (lowest - added - 1)
+  } else if added > highest {
+    proof count_grows(
+      number => @is_in_gap(number),
+      number => @is_in_gap_with(added, number),
+      highest + 1,
+      added,
+      1 << 64,
+    )
+    @count_in_gaps + (added - highest - 1)
+  } else {
+    proof count_grows(
+      number => @is_in_gap_with(added, number),
+      number => @is_in_gap(number),
+      added,
+      added + 1,
+      1 << 64,
+    )
+    @count_in_gaps - 1
+  }
 }
 
-spec fn SequenceSet.gaps_in(self, from: Int, to: Int) -> Int {
-  range_list(from, to).count(number => @is_in_gap(number))
+spec fn SequenceSet.is_in_gap_with(self, added: u64, number: Int) -> Bool {
+  not (number == added or @has(number))
+    and (added < number or any lower: u64 { lower < number and @has(lower) })
+    and (added > number or any higher: u64 { higher > number and @has(higher) })
 }
 
-// These extend the count over a stretch that has no gaps, or is all one gap.
+// If `more` is true of just the numbers in `from..to` besides those that `fewer` is, it counts that
+// many more.
+proof fn count_grows(fewer: fn(Int) -> Bool, more: fn(Int) -> Bool, from: Int, to: Int, end: Int) {
+  require 0 <= from <= to, 0 <= end
+  require every number in 0..end {
+    Int(more(number)) == Int(fewer(number)) + Int(from <= number < to)
+  }
 
-proof fn count_none(set: SequenceSet, from: Int, to: Int) {
-  require 0 <= from <= to, every number in from..to { not set.is_in_gap(number) }
-  claim set.gaps_in(0, to) == set.gaps_in(0, from)
-}
+  claim range_list(0, end).count(more)
+    == range_list(0, end).count(fewer) + min(to, end) - min(from, end)
 
-proof fn count_all(set: SequenceSet, from: Int, to: Int) {
-  require 0 <= from <= to, every number in from..to { set.is_in_gap(number) }
-  claim set.gaps_in(0, to) == set.gaps_in(0, from) + to - from
+  if end > 0 { count_grows(fewer, more, from, to, end - 1) }
 }

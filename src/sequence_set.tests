@@ -8,7 +8,7 @@ test "it agrees with a plain Set, and keeps as few runs as it can" (numbers: Lis
     _ = model.add(number)
     expect set.runs.size == model.count(member => not model.has(member + 1))
     members = model.keys().sorted()
-    expect set.count_in_gaps() == members[members.size - 1] - members[0] + 1 - u64(members.size)
+    expect set.count_in_gaps == members[members.size - 1] - members[0] + 1 - u64(members.size)
   }
 }
 
@@ -18,5 +18,5 @@ test "the two ends of the range aren't neighbors" {
   for number in [top, 0, top - 1, 1] { expect set.add(number) }
   for number in [top, 0, top - 1, 1] { expect not set.add(number) }
   expect set.runs == [Run { first: 0, last: 1 }, Run { first: top - 1, last: top }]
-  expect set.count_in_gaps() == top - 3
+  expect set.count_in_gaps == top - 3
 }

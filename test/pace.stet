@@ -1,10 +1,14 @@
 // Checks that the arbiter doesn't slow down as its history grows. Each kind of traffic is timed
 // against steady traffic on the same machine. It should take a few times as long, and work that
 // grows with the history takes about a thousand times as long.
-import arbiter { Arbiter, Frame }
+import arbiter { Arbiter, Frame, Validity }
 
 const frames = 500_000
 const max_slowdown = 100
+
+fn check(frame: Frame) -> Validity {
+  if frame.payload.size == 64 { :valid } else { :unreadable }
+}
 
 // Sends each frame on both channels, and then calls `watch`. Returns the time that it all took.
 fn run(name: Str, limit: Duration, number_of: fn(u64) -> u64, watch: fn(Arbiter, u64)) -> Duration {
@@ -14,8 +18,8 @@ fn run(name: Str, limit: Duration, number_of: fn(u64) -> u64, watch: fn(Arbiter,
   for n in 0..frames {
     frame = Frame { sequence: number_of(u64(n)), payload }
     now = start + n * 1ms
-    if bus.receive(:a, frame, now, _ => :valid) is not :deliver { panic("not delivered") }
-    if bus.receive(:b, frame, now, _ => :valid) is not :duplicate { panic("not a duplicate") }
+    if bus.receive(:a, frame, now, check) is not :deliver { panic("not delivered") }
+    if bus.receive(:b, frame, now, check) is not :duplicate { panic("not a duplicate") }
     watch(bus, u64(n))
     if n % 1000 == 0 and Clock.monotonic() - start > limit {
       panic("{name}: only {n} of {frames} frames in {limit}")
