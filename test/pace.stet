@@ -42,4 +42,7 @@ fn main() {
       if bus.skipped() != n { panic("wrong count of skipped numbers") }
     },
   )
+
+  // A kind of message in the top bits, and a timestamp below.
+  _ = run("sixteen kinds of message", limit, n => ((n % 16) << 48) + n * 1000, (_, _) => {})
 }
