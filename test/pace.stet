@@ -1,6 +1,6 @@
 // Checks that the arbiter doesn't slow down as its history grows. Each kind of traffic is timed
 // against steady traffic on the same machine. It should take a few times as long, and work that
-// grows with the history takes about a thousand times as long.
+// grows with the history takes hundreds of times as long.
 import arbiter { Arbiter, Frame, Validity }
 
 const frames = 500_000
@@ -45,4 +45,16 @@ fn main() {
 
   // A kind of message in the top bits, and a timestamp below.
   _ = run("sixteen kinds of message", limit, n => ((n % 16) << 48) + n * 1000, (_, _) => {})
+
+  // Wherever a number falls among the earlier ones, it may open a gap, split one or fill one.
+  half = u64(frames / 2)
+  _ = run("falling", limit, n => u64.max_value() - 2 * n, (_, _) => {})
+  _ = run("closing in", limit, n => if n % 2 == 0 { n } else { ~n }, (_, _) => {})
+  _ = run("gaps filled from below", limit, n => 2 * (n % half) + n / half, (_, _) => {})
+
+  // No two numbers are alike, since the factor is odd.
+  for _ in 0..3 {
+    factor = u64(Random.below(1 << 62)) * 4 + 1
+    _ = run("scattered by {factor}", limit, n => n *% factor, (_, _) => {})
+  }
 }
