@@ -7,6 +7,7 @@
 must be proved
 
 import ./arbiter { Arbiter, Channel, Frame, Outcome, Skew, TimeWentBack, Validity, Window, add_one }
+import ./src/sequence_set { too_many_runs }
 
 part proofs/missing
 
@@ -199,8 +200,8 @@ pub fn Recording.skipped(self) -> u64 {
 }
 
 // The claims above are about calls that return, so a call that panicked would keep them all. This
-// rules that out for `receive`, unless a count overflows. The arbiter's other calls claim it
-// themselves, but `receive` can't, since an application's own check may panic.
+// rules that out for `receive`, unless a count overflows or there are 2^48 gaps. The arbiter's
+// other calls claim it themselves, but `receive` can't, since an application's own check may panic.
 pub fn receive_never_panics(
   edit arbiter: Arbiter,
   channel: Channel,
@@ -208,7 +209,7 @@ pub fn receive_never_panics(
   now: MonotonicTime,
   check: Check,
 ) fails TimeWentBack {
-  claim never panics except [add_one]
+  claim never panics except [add_one, too_many_runs]
 
   _ = arbiter.receive(channel, frame, now, shown => check.of(shown))
 }

@@ -3,29 +3,32 @@
 
 must only panic explicitly
 
-// Both ends are included.
-data Run { first: u64, last: u64 }
+import sorted { SortedMap }
 
 pub type SequenceSet {
-  runs: List<Run>,
+  // Each run's key is its last number, and its value is its first.
+  runs: SortedMap<u64, u64>,
   // How many numbers between the lowest member and the highest aren't in the set.
   pub readonly count_in_gaps: u64,
 }
-  claim @count_in_gaps == range_list(0, 1 << 64).count(number => @is_in_gap(number))
-  claim every run in @runs { run.first <= run.last }
-  // The runs are in order, with gaps between them.
-  claim every j in 0..@runs.size {
-    every i in 0..j { @runs[i].last + 1 < @runs[j].first }
+  claim @runs.is_valid()
+  claim every run in @runs.entries() { run.value <= run.key }
+  // The runs have gaps between them.
+  claim every lower in @runs.entries() {
+    every higher in @runs.entries() {
+      if lower.key < higher.key { lower.key + 1 < higher.value }
+    }
   }
+  claim @count_in_gaps == range_list(0, 1 << 64).count(number => @is_in_gap(number))
 
 pub spec fn SequenceSet.has(self, number: Int) -> Bool {
-  any run in @runs { run.first <= number <= run.last }
+  any run in @runs.entries() { run.value <= number <= run.key }
 }
 
 pub fn SequenceSet.new() -> SequenceSet {
   claim every number: u64 { not result.has(number) }
 
-  SequenceSet { runs: [], count_in_gaps: 0 }
+  SequenceSet { runs: SortedMap.new(), count_in_gaps: 0 }
 }
 
 // Returns false if the number was in the set already.
@@ -33,22 +36,27 @@ pub fn SequenceSet.add(edit self, number: u64) -> Bool {
   claim result == not (old self).has(number)
   claim every other: u64 { @has(other) == (other == number or (old self).has(other)) }
 
-  at = @runs.partition_point(run => run.last < number)
-  if at < @runs.size and @runs[at].first <= number { return false }
-  @count_in_gaps = @count_in_gaps_with(number)
+  if @runs.size >= Size.max_items() { too_many_runs(@runs.size) }
+  @add_within_limit(number)
+}
 
-  joins_previous = at > 0 and @runs[at - 1].last + 1 == number
-  joins_next = at < @runs.size and @runs[at].first - 1 == number
-  if joins_previous and joins_next {
-    @runs[at - 1].last = @runs[at].last
-    _ = @runs.remove(at)
-  } else if joins_previous {
-    @runs[at - 1].last = number
-  } else if joins_next {
-    @runs[at].first = number
-  } else {
-    @runs.insert(at, Run { first: number, last: number })
+// This stands apart because it takes a `require` to prove that the SortedMap doesn't panic.
+fn SequenceSet.add_within_limit(edit self, number: u64) -> Bool {
+  require @runs.size < Size.max_items()
+  claim result == not (old self).has(number)
+  claim every other: u64 { @has(other) == (other == number or (old self).has(other)) }
+  claim never panics
+
+  // The number's run takes in the one that starts just above it, and the one that ends just below.
+  var last = number, not_below = @runs.iter().at_least(number)
+  if not_below.next() is some(run) {
+    if run.value <= number { return false }
+    if run.value - 1 == number { last = run.key }
   }
+
+  @count_in_gaps = @count_in_gaps_with(number)
+  first = if number > 0 { @runs.remove(number - 1) else number } else { number }
+  _ = @runs.put(last, first)
 
   prove every other: u64 { @has(other) == (other == number or (old self).has(other)) }
   proof count_same(
@@ -57,6 +65,14 @@ pub fn SequenceSet.add(edit self, number: u64) -> Bool {
     other => (old self).is_in_gap_with(number, other),
   )
   true
+}
+
+// Memory runs out long before this. The SortedMap would panic too, but a claim can't name its
+// panic, and so couldn't allow that one alone.
+pub fn too_many_runs(count: Int) -> never {
+  proved require count >= 1 << 48
+
+  panic("no room for more than {count} runs of sequence numbers")
 }
 
 // Whether the number is absent, with a member on each side of it.
@@ -71,9 +87,8 @@ fn SequenceSet.count_in_gaps_with(self, added: u64) -> u64 {
   proved require not @has(added)
   claim result == range_list(0, 1 << 64).count(number => @is_in_gap_with(added, number))
 
-  if @runs.is_empty() { return 0 }
-  lowest = @runs[0].first
-  highest = @runs[@runs.size - 1].last
+  lowest = @runs.first()?.value else return 0
+  highest = @runs.last()?.key else return 0
   prove @has(lowest) and @has(highest)
   prove every number: u64 {
     if @has(number) { lowest <= number <= highest }

@@ -17,6 +17,6 @@ test "the two ends of the range aren't neighbors" {
   top = u64.max_value()
   for number in [top, 0, top - 1, 1] { expect set.add(number) }
   for number in [top, 0, top - 1, 1] { expect not set.add(number) }
-  expect set.runs == [Run { first: 0, last: 1 }, Run { first: top - 1, last: top }]
+  expect set.runs.iter().map((last, first) => (first, last)) == [(0, 1), (top - 1, top)]
   expect set.count_in_gaps == top - 3
 }

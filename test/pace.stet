@@ -1,5 +1,5 @@
 // Checks that the arbiter doesn't slow down as its history grows. Each kind of traffic is timed
-// against steady traffic on the same machine. It should take a few times as long, and work that
+// against steady traffic on the same machine. It should take up to 20 times as long, and work that
 // grows with the history takes hundreds of times as long.
 import arbiter { Arbiter, Frame, Validity }
 
