@@ -214,6 +214,17 @@ pub fn receive_never_panics(
   _ = arbiter.receive(channel, frame, now, shown => check.of(shown))
 }
 
+// Those claims let off whatever add_one does, so this shows that it only panics at the very top.
+pub fn add_one_never_panics(count: Int) -> Int {
+  require count < Int.max_value()
+  claim result == count + 1
+  claim never panics
+
+  var next = count
+  add_one(edit next)
+  next
+}
+
 spec fn Entry.is_copy_of(self, sequence: Int) -> Bool {
   @sequence == sequence and @validity is not :unreadable
 }
