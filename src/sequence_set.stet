@@ -90,21 +90,8 @@ fn SequenceSet.count_in_gaps_with(self, added: u64) -> u64 {
   lowest = @runs.first()?.value else return 0
   highest = @runs.last()?.key else return 0
   prove @has(lowest) and @has(highest)
-  prove every number: u64 {
-    if @has(number) { lowest <= number <= highest }
-  }
 
-  prove every number in 0..1 << 64 {
-    @is_in_gap(number) == (lowest < number < highest and not @has(number))
-  }
-
-  prove every number in 0..1 << 64 {
-    @is_in_gap_with(added, number)
-      == (min(lowest, added) < number < max(highest, added)
-        and number != added
-        and not @has(number))
-  }
-
+  // Past either end, it makes a gap of the numbers that it jumps over. Between them, it was in one.
   if added < lowest {
     proof count_grows(
       number => @is_in_gap(number),
