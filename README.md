@@ -6,7 +6,8 @@ Add it to your project with `stet add PATH/TO/THIS/FOLDER bus/arbiter`.
 ```stet
 import bus/arbiter { Arbiter, Channel, Frame, Validity }
 
-// Your own test of a copy, such as its length and checksum. It can't edit outside state.
+// Your own test of a copy. A real one needs a checksum that covers the sequence number too, as in
+// the demo. It can't edit outside state.
 fn check(frame: Frame) -> Validity { if frame.payload.size == 4 { :valid } else { :unreadable } }
 
 // Call this for each copy from either driver, in the order that they arrive.
@@ -56,11 +57,13 @@ A frame's *window* opens when its first valid or damaged copy arrives, and lasts
 | `:bad` | It failed the check, and isn't late. |
 | `:late` | Its window has closed. |
 
-**Time can't go back.** A call whose `now` is earlier than the last fails with `TimeWentBack`, and changes nothing. If your drivers queue copies with their own timestamps, merge the queues by time first.
+**Time can't go back.** A call whose `now` is earlier than the last fails with `TimeWentBack`, and changes nothing. If your drivers queue copies with their own timestamps, merge the queues by time first, and empty them before you call `advance`. A refused copy is lost unless you give it again, which you can do at `bus.now`, the latest time that the arbiter was given.
+
+**Frames are delivered as they arrive,** so an older one can follow a newer. If that matters, as when each command replaces the last, compare their numbers before you act.
 
 **Sequence numbers can't come round again.** They're 64 bits wide, so widen a counter that wraps, and make a new arbiter if the transmitter restarts.
 
-**Cost.** A copy of a 64-byte frame takes about 0.1 µs. The arbiter keeps one payload for each open window, and 16 bytes for each gap in the numbers that it has seen, so steady traffic takes constant memory. A number that arrives out of order takes time in proportion to the gaps above it.
+**Cost.** A copy of a 64-byte frame takes about 0.1 µs. If the numbers are scattered at random, that rises to about 2 µs after ten million frames. The arbiter keeps one payload for each open window, and 16 to 32 bytes for each gap in the numbers that it has seen. So consecutive numbers take constant memory, but gaps add up for as long as it lives.
 
 ## What's proved
 These hold for any series of copies and waits, with payloads of any size, and any check. proved.stet runs the real arbiter beside a log of its calls, and states the rules in terms of that log.
@@ -72,16 +75,18 @@ These hold for any series of copies and waits, with payloads of any size, and an
 - Its `late` count is the number of its copies that were late.
 - Its `missing` count is the number of frames whose windows have closed with no valid or damaged copy from it. So it stays at 0 for a channel that brings every frame in time, and rises for a dead one.
 - `skipped()` is the count of numbers that no valid or damaged copy has carried, between the lowest and the highest that one has.
-- A call fails only if its time goes back, and then nothing changes.
-- The package's own loops end. The calls in the table can't panic, short of a count passing 2^63, memory running out or your check panicking.
+- A call fails only if its time goes back, and then nothing changes. The rules above leave out a copy that was refused in that way.
+- `counts` and `skipped` don't slow down, however long the bus has run.
+- The package's own loops end. The calls in the table can't panic, short of a negative skew, a count passing 2^63, memory running out or your check panicking.
 
-**Where the proofs stop.** They take your check's answers and your timestamps as true. A garbled number that the check calls `:valid` or `:damaged` opens that number's window, and can cost the real frame. Stet proves a function only for the closures that it's passed, so the proofs pass a check that looks its answer up in a table, by sequence number and payload, and they hold for every table. That stands for any check whose answer depends on the frame alone. A check that reads something else too, as the demo's does, is covered as long as it's called once for each copy, which is only tested.
+**Where the proofs stop.** They take your check's answers and your timestamps as true. A garbled number that the check calls `:valid` or `:damaged` opens that number's window, and can cost the real frame. One timestamp far in the future, even on an unreadable copy, gets both channels' copies refused until that time. Stet proves a function only for the closures that it's passed, so the proofs pass a check that looks its answer up in a table, by sequence number and payload, and they hold for every table. That stands for any check whose answer depends on the frame alone. A check that reads something else too, as the demo's does, is covered as long as it's called once for each copy, which is only tested.
 
 **Checked at run time.** `Arbiter.new` panics if the skew is negative.
 
 **Only tested.**
 - That panic, the amount in a `TimeWentBack`, and that the check is called exactly once for each copy.
 - That the compiler refuses to copy an arbiter, to change its fields from outside, or to pass it a check that edits a variable (test/misuse.sh).
-- The demo's outcomes, with its wire format and CRC.
+- That `receive` keeps its pace, whatever order the numbers come in (test/pace.stet).
+- The demo's outcomes, with its wire format, and that its CRC refuses what a stuck cable sends.
 
 The outcomes, the counts and `skipped()` are also compared with a model that remembers every copy (tests/model.tests), and totals are checked over millions of frames (test/load.stet). The costs above were measured by hand.
