@@ -9,7 +9,6 @@ must be proved
 must only panic explicitly
 must terminate
 
-import cost
 import ./src/sequence_set { SequenceSet }
 
 pub type Channel = a | b
@@ -236,12 +235,8 @@ spec fn count_missing(
   open.values().count(window => now - window.opened_at > skew and not window.has_copy.on(channel))
 }
 
-// An application may read the counts after every frame, so that mustn't slow down as the bus runs.
-const max_reading_steps = 10
-
 // A channel's counts, as of the latest time that the arbiter was given.
 pub fn Arbiter.counts(self, channel: Channel) -> Counts {
-  claim cost.steps() <= max_reading_steps
   claim never panics
 
   @faults.on(channel)
@@ -251,7 +246,6 @@ pub fn Arbiter.counts(self, channel: Channel) -> Counts {
 // brought. If the transmitter counts in ones, these frames are lost on both, or still on their way.
 pub fn Arbiter.skipped(self) -> u64 {
   claim result == range_list(0, 1 << 64).count(number => @is_in_gap(number))
-  claim cost.steps() <= max_reading_steps
   claim never panics
 
   @seen.count_in_gaps

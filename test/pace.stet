@@ -1,7 +1,7 @@
 // Checks that the arbiter doesn't slow down as its history grows. Each kind of traffic is timed
 // against steady traffic on the same machine. It should take up to 20 times as long, and work that
 // grows with the history takes hundreds of times as long.
-import arbiter { Arbiter, Frame, Validity }
+import arbiter { Arbiter, Channel, Counts, Frame, Validity }
 
 const frames = 500_000
 const max_slowdown = 100
@@ -35,11 +35,12 @@ fn main() {
   limit = run("steady", 1m, n => n, (_, _) => {}) * max_slowdown
 
   _ = run(
-    "skipped() after every frame",
+    "counts read after every frame",
     limit,
     n => 2 * n,
     (bus, n) => {
       if bus.skipped() != n { panic("wrong count of skipped numbers") }
+      if Channel.all.any(channel => bus.counts(channel) != Counts {}) { panic("wrong counts") }
     },
   )
 
