@@ -7,7 +7,6 @@
 must be proved
 
 import ./arbiter { Arbiter, Channel, Frame, Outcome, Skew, TimeWentBack, Validity, Window, add_one }
-import ./src/sequence_set { too_many_runs }
 
 part proofs/missing
 
@@ -200,8 +199,8 @@ pub fn Recording.skipped(self) -> u64 {
 }
 
 // The claims above are about calls that return, so a call that panicked would keep them all. This
-// rules that out for `receive`, unless a count overflows or there are 2^48 gaps. The arbiter's
-// other calls claim it themselves, but `receive` can't, since an application's own check may panic.
+// rules that out for `receive`, unless a count overflows. The arbiter's other calls claim it
+// themselves, but `receive` can't, since an application's own check may panic.
 pub fn receive_never_panics(
   edit arbiter: Arbiter,
   channel: Channel,
@@ -209,7 +208,9 @@ pub fn receive_never_panics(
   now: MonotonicTime,
   check: Check,
 ) fails TimeWentBack {
-  claim never panics except [add_one, too_many_runs]
+  // At 16 bytes each, this many gaps would take four petabytes.
+  proved require arbiter.gap_count() < (1 << 48) - 1
+  claim never panics except [add_one]
 
   _ = arbiter.receive(channel, frame, now, shown => check.of(shown))
 }

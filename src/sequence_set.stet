@@ -67,13 +67,13 @@ fn SequenceSet.add_within_limit(edit self, number: u64) -> Bool {
   true
 }
 
-// Memory runs out long before this. The SortedMap would panic too, but a claim can't name its
-// panic, and so couldn't allow that one alone.
-pub fn too_many_runs(count: Int) -> never {
-  proved require count >= 1 << 48
-
+// Memory runs out long before this. The SortedMap would panic at the same size.
+fn too_many_runs(count: Int) -> never {
   panic("no room for more than {count} runs of sequence numbers")
 }
+
+// There's a gap between each run and the next.
+pub spec fn SequenceSet.gap_count(self) -> Int { max(@runs.size - 1, 0) }
 
 // Whether the number is absent, with a member on each side of it.
 pub spec fn SequenceSet.is_in_gap(self, number: Int) -> Bool {
