@@ -85,7 +85,10 @@ internal data Window {
 // and they aren't all alike, then some copy on one channel differs from some copy on the other.
 fn Window.has_disagreement(self) -> Bool { @is_mixed and @has_valid_copy.a and @has_valid_copy.b }
 
-fn Window.add_valid_copy(edit self, channel: Channel, payload: [u8]) -> Outcome {
+fn Window.add_copy(edit self, channel: Channel, validity: Validity, payload: [u8]) -> Outcome {
+  @has_copy.on(channel) = true
+  if validity is not :valid { return :bad }
+
   was_reported = @has_disagreement()
   @has_valid_copy.on(channel) = true
   delivered = @delivered else {
@@ -97,23 +100,14 @@ fn Window.add_valid_copy(edit self, channel: Channel, payload: [u8]) -> Outcome 
   if @has_disagreement() and not was_reported { :disagreement } else { :duplicate }
 }
 
-// It can't be copied, since each copy would deliver the same frame.
-pub unique type Arbiter {
-  pub readonly skew: Skew,
-  // The latest time that it has been given.
-  pub readonly now: MonotonicTime,
-  // Every frame whose window has opened, whether or not it has closed since.
-  seen: SequenceSet,
-  open: Map<u64, Window>,
+// The open windows, each under the sequence number that its copies carry, and the faults so far.
+internal type Windows {
+  open: Map<u64, Window> = Map(),
   // The keys of `open`, in the order that they'll close.
-  closing_order: Deque<u64>,
-  faults: PerChannel<Counts>,
+  closing_order: Deque<u64> = Deque(),
+  faults: PerChannel<Counts> = PerChannel { a: Counts {}, b: Counts {} },
 }
-  claim every sequence, window in @open {
-    @seen.has(sequence) and window.opened_at <= @now and @now - window.opened_at <= @skew
-  }
   claim is_closing_order(@closing_order.items(), @open)
-  claim every method { @skew == old @skew }
 
 // Whether the list has each open window once, oldest first.
 spec fn is_closing_order(order: [u64], open: Map<u64, Window>) -> Bool {
@@ -126,19 +120,83 @@ spec fn is_closing_order(order: [u64], open: Map<u64, Window>) -> Bool {
     }
 }
 
+fn Windows.add(edit self, sequence: u64, take window: Window) {
+  proved require not @open.has(sequence)
+  proved require every _, earlier in @open { earlier.opened_at <= window.opened_at }
+
+  @open[sequence] = window
+  @closing_order.push_back(sequence)
+}
+
+fn Windows.close_expired(edit self, now: MonotonicTime, skew: Skew) {
+  claim never panics except [add_one]
+  claim closed_expired(old self, self, now, skew)
+
+  while @closing_order.first() is some(sequence) and now - @open[sequence].opened_at > skew {
+    decreases @closing_order.size
+    invariant is_closing_order(@closing_order.items(), @open)
+    invariant every other, window in @open { (old @open).get(other) == window }
+    invariant every other, window in old @open { @open.has(other) or now - window.opened_at > skew }
+
+    invariant @faults.a.missing + count_missing(@open, :a, now, skew)
+      == old @faults.a.missing + count_missing(old @open, :a, now, skew)
+    invariant @faults.b.missing + count_missing(@open, :b, now, skew)
+      == old @faults.b.missing + count_missing(old @open, :b, now, skew)
+
+    has_copy = @open[sequence].has_copy
+    if not has_copy.a { add_one(edit @faults.a.missing) }
+    if not has_copy.b { add_one(edit @faults.b.missing) }
+    @open.swap_remove(sequence)
+    @closing_order.pop_front()
+  }
+}
+
+// Whether just the windows that have run out were closed, and each added to the count of a silent
+// channel.
+spec fn closed_expired(before: Windows, after: Windows, now: MonotonicTime, skew: Skew) -> Bool {
+  (every sequence: u64 {
+    after.open.get(sequence)
+      == if before.open.get(sequence) is some(window) and now - window.opened_at <= skew {
+        some(window)
+      } else {
+        none
+      }
+  })
+    and every channel: Channel {
+      after.faults.on(channel).missing
+        == before.faults.on(channel).missing + count_missing(before.open, channel, now, skew)
+    }
+}
+
+spec fn count_missing(
+  open: Map<u64, Window>,
+  channel: Channel,
+  now: MonotonicTime,
+  skew: Skew,
+) -> Int {
+  open.values().count(window => now - window.opened_at > skew and not window.has_copy.on(channel))
+}
+
+// It can't be copied, since each copy would deliver the same frame.
+pub unique type Arbiter {
+  pub readonly skew: Skew,
+  // The latest time that it has been given.
+  pub readonly now: MonotonicTime,
+  // Every frame whose window has opened, whether or not it has closed since.
+  seen: SequenceSet,
+  windows: Windows,
+}
+  claim every sequence, window in @windows.open {
+    @seen.has(sequence) and window.opened_at <= @now and @now - window.opened_at <= @skew
+  }
+  claim every method { @skew == old @skew }
+
 pub fn Arbiter.new(skew: Skew) -> Arbiter {
   claim result.skew == skew and result.now == MonotonicTime.distant_past()
   claim every channel: Channel { result.counts(channel) == Counts {} }
   claim never panics
 
-  Arbiter {
-    skew,
-    now: MonotonicTime.distant_past(),
-    seen: SequenceSet.new(),
-    open: Map(),
-    closing_order: Deque(),
-    faults: PerChannel { a: Counts {}, b: Counts {} },
-  }
+  Arbiter { skew, now: MonotonicTime.distant_past(), seen: SequenceSet.new(), windows: Windows {} }
 }
 
 // Takes a copy that arrived at `now`, and says what to do with it. Copies have to be given in the
@@ -156,90 +214,38 @@ pub fn Arbiter.receive(
 
   validity = check(frame)
   @advance(now)
-  if validity is not :valid { add_one(edit @faults.on(channel).bad) }
+  if validity is not :valid { add_one(edit @windows.faults.on(channel).bad) }
 
   // A garbled number mustn't open a window, or the real frame with that number would be late.
   if validity is :unreadable { return :bad }
 
-  if @seen.add(frame.sequence) {
-    @open[frame.sequence] = Window { opened_at: now }
-    @closing_order.push_back(frame.sequence)
-  }
-
-  edit window = @open.get(frame.sequence) else {
-    add_one(edit @faults.on(channel).late)
+  if @seen.add(frame.sequence) { @windows.add(frame.sequence, Window { opened_at: now }) }
+  edit window = @windows.open.get(frame.sequence) else {
+    add_one(edit @windows.faults.on(channel).late)
     return :late
   }
 
-  window.has_copy.on(channel) = true
-  if validity is :damaged { return :bad }
-  window.add_valid_copy(channel, frame.payload)
+  window.add_copy(channel, validity, frame.payload)
 }
 
 // Closes the windows that have run out by `now`. `receive` does this too, so it's only needed to
 // keep the counts up to date while the bus is quiet. If this fails, nothing has changed.
 pub fn Arbiter.advance(edit self, now: MonotonicTime) fails TimeWentBack {
   claim fails == (now < old @now)
-  claim if fails { identical(self, old self) }
+  claim if fails { identical(self, old self) } else { @now == now }
+  claim if succeeds { closed_expired(old @windows, @windows, now, @skew) }
   claim never panics except [add_one]
-
-  // Just the windows that have run out are closed, and each adds to the count of a silent channel.
-  claim if succeeds {
-    @now == now and every sequence: u64 {
-      @open.get(sequence)
-        == if (old @open).get(sequence) is some(window) and now - window.opened_at <= @skew {
-          some(window)
-        } else {
-          none
-        }
-    }
-  }
-
-  claim if succeeds {
-    every channel: Channel {
-      @counts(channel).missing
-        == (old self).counts(channel).missing + count_missing(old @open, channel, now, @skew)
-    }
-  }
 
   if now < @now { fail TimeWentBack { amount: @now - now } }
   @now = now
-
-  while @closing_order.first() is some(sequence) and now - @open[sequence].opened_at > @skew {
-    decreases @closing_order.size
-    invariant is_closing_order(@closing_order.items(), @open)
-    invariant every other, window in @open { (old @open).get(other) == window }
-    invariant every other, window in old @open {
-      @open.has(other) or now - window.opened_at > @skew
-    }
-
-    invariant @faults.a.missing + count_missing(@open, :a, now, @skew)
-      == old @faults.a.missing + count_missing(old @open, :a, now, @skew)
-    invariant @faults.b.missing + count_missing(@open, :b, now, @skew)
-      == old @faults.b.missing + count_missing(old @open, :b, now, @skew)
-
-    has_copy = @open[sequence].has_copy
-    if not has_copy.a { add_one(edit @faults.a.missing) }
-    if not has_copy.b { add_one(edit @faults.b.missing) }
-    @open.swap_remove(sequence)
-    @closing_order.pop_front()
-  }
-}
-
-spec fn count_missing(
-  open: Map<u64, Window>,
-  channel: Channel,
-  now: MonotonicTime,
-  skew: Skew,
-) -> Int {
-  open.values().count(window => now - window.opened_at > skew and not window.has_copy.on(channel))
+  @windows.close_expired(now, @skew)
 }
 
 // A channel's counts, as of the latest time that the arbiter was given.
 pub fn Arbiter.counts(self, channel: Channel) -> Counts {
   claim never panics
 
-  @faults.on(channel)
+  @windows.faults.on(channel)
 }
 
 // How many sequence numbers, between the lowest and the highest so far, neither channel has
@@ -259,11 +265,13 @@ internal spec fn Arbiter.is_in_gap(self, number: Int) -> Bool { @seen.is_in_gap(
 
 internal spec fn Arbiter.gap_count(self) -> Int { @seen.gap_count() }
 
-internal spec fn Arbiter.open_windows(self) -> [MapEntry<u64, Window>] { @open.entry_list() }
+internal spec fn Arbiter.open_windows(self) -> [MapEntry<u64, Window>] {
+  @windows.open.entry_list()
+}
 
-internal spec fn Arbiter.window(self, sequence: u64) -> Window? { @open.get(sequence) }
+internal spec fn Arbiter.window(self, sequence: u64) -> Window? { @windows.open.get(sequence) }
 
 // What advancing to `now` would add to the channel's missing count.
 internal spec fn Arbiter.count_due(self, channel: Channel, now: MonotonicTime) -> Int {
-  count_missing(@open, channel, now, @skew)
+  count_missing(@windows.open, channel, now, @skew)
 }

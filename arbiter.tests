@@ -89,7 +89,7 @@ test "a time that goes back is refused, and the copy can be given again" {
 test "a window's memory is given up when it closes" {
   var bus = Arbiter.new(5ms)
   for n in 0..1000 { expect bus.good(:a, u64(n), "go", n * 1ms) == :deliver }
-  expect bus.open.size == 6 and bus.closing_order.size == 6
+  expect bus.windows.open.size == 6 and bus.windows.closing_order.size == 6
 }
 
 test "valid copies that differ raise the alarm, up to the window's last instant" {

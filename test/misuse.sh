@@ -40,5 +40,5 @@ refused unmet-trait 'var twin = copy bus; twin.advance(now)'
 
 refused private-field 'bus.now = now'
 refused private-field 'bus.skew = 1s'
-refused private-field 'bus.open.clear()'
+refused private-field 'bus.windows.open.clear()'
 refused capture-edited '_ = bus.receive(:b, frame, now, _ => { calls += 1; :valid })'
