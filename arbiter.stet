@@ -55,6 +55,9 @@ internal fn add_one(edit count: Int) { count += 1 }
 // How far apart the copies of a frame may arrive. Copies exactly that far apart are in time.
 pub type Skew = Duration where it >= 0s
 
+// How many values a frame's counter takes before it wraps.
+pub type Cycle = Int where 3 <= it <= 1 << 32
+
 // A call's time was earlier than one that the arbiter had already been given.
 pub data TimeWentBack { amount: Duration }
 
