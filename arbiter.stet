@@ -9,7 +9,10 @@ must be proved
 must only panic explicitly
 must terminate
 
+import ./src/full_numbers { FullNumbers }
 import ./src/sequence_set { SequenceSet }
+
+part wrapping
 
 pub type Channel = a | b
 
@@ -76,6 +79,8 @@ internal fn PerChannel.on(self, channel: Channel) -> edit T {
 
 // A frame whose first copy arrived no more than the skew ago.
 internal data Window {
+  // The frame's sequence number, or its full number if the arbiter has a cycle.
+  number: i128,
   opened_at: MonotonicTime,
   delivered: List<u8>? = none,
   has_copy: PerChannel<Bool> = PerChannel { a: false, b: false },
@@ -222,7 +227,10 @@ pub fn Arbiter.receive(
   // A garbled number mustn't open a window, or the real frame with that number would be late.
   if validity is :unreadable { return :bad }
 
-  if @seen.add(frame.sequence) { @windows.add(frame.sequence, Window { opened_at: now }) }
+  if @seen.add(frame.sequence) {
+    @windows.add(frame.sequence, Window { number: frame.sequence, opened_at: now })
+  }
+
   edit window = @windows.open.get(frame.sequence) else {
     add_one(edit @windows.faults.on(channel).late)
     return :late

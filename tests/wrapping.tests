@@ -1,0 +1,160 @@
+// Cases for the arbiter with a cycle. Times are in milliseconds.
+import arbiter { Channel, Counts, Frame, Outcome, Receipt, TimeWentBack, Validity, WrappingArbiter }
+import sim
+import tasks
+
+fn at(time: Int) -> MonotonicTime { MonotonicTime.distant_past() + 1h + time * 1ms }
+
+fn new_bus(cycle: Int = 256) -> WrappingArbiter { WrappingArbiter.new(2ms, cycle, 100ms) }
+
+fn give(
+  edit bus: WrappingArbiter,
+  channel: Channel,
+  counter: Int,
+  time: Int,
+  validity: Validity = :valid,
+  payload: Str = "go",
+) -> Receipt {
+  bus.receive(channel, Frame { sequence: u64(counter), payload }, at(time), _ => validity)
+}
+
+fn got(outcome: Outcome, number: i128?) -> Receipt { Receipt { outcome, number } }
+
+test "numbers carry on when the counter wraps" {
+  var bus = new_bus()
+  expect give(edit bus, :a, 254, 0) == got(:deliver, 510)
+  expect give(edit bus, :b, 254, 1) == got(:duplicate, 510)
+  expect give(edit bus, :a, 255, 10) == got(:deliver, 511)
+  expect give(edit bus, :a, 0, 11) == got(:deliver, 512)
+  expect give(edit bus, :b, 255, 12, payload: "no") == got(:disagreement, 511)
+  expect give(edit bus, :b, 0, 13) == got(:duplicate, 512)
+  expect bus.restarts() == 0 and bus.skipped() == 0
+}
+
+test "a jump of less than half a cycle is forward, and a jump of half is back" {
+  var bus = new_bus()
+  (counter, number, skipped) = each((127, 383, 126), (128, 128, 127))
+  expect give(edit bus, :a, 0, 0) == got(:deliver, 256)
+  expect give(edit bus, :a, counter, 10) == got(:deliver, number)
+  expect bus.skipped() == skipped
+}
+
+test "a cycle needn't be a power of two, and a counter outside it is unreadable" {
+  var bus = new_bus(15)
+  expect give(edit bus, :a, 14, 0) == got(:deliver, 29)
+  expect give(edit bus, :a, 15, 1, each(Validity.all)) == got(:bad, none)
+  expect give(edit bus, :a, 0, 2) == got(:deliver, 30)
+  expect give(edit bus, :a, 7, 3) == got(:deliver, 37)
+  expect give(edit bus, :a, 0, 10) == got(:late, 30)
+  expect bus.counts(:a) == Counts { bad: 1, late: 1 } and bus.counts(:b) == Counts { missing: 3 }
+  expect bus.skipped() == 6
+}
+
+// The settings are parameters here, as they would be if they came from a file.
+fn cycle_of_new_arbiter(skew: Duration, cycle: Int, quiet_time: Duration) -> Int {
+  tasks.isolated(() => WrappingArbiter.new(skew, cycle, quiet_time).cycle)
+}
+
+test "settings that are out of range are refused, by a panic" {
+  for cycle in [3, 1 << 32] { expect cycle_of_new_arbiter(2ms, cycle, 2ms) == cycle }
+  expect cycle_of_new_arbiter(0s, 256, 0s) == 256
+
+  sim.allow_panics(1)
+  (skew, cycle, quiet_time) = each(
+    (2ms, 2, 100ms),
+    (2ms, (1 << 32) + 1, 100ms),
+    (2ms, 256, 1ms),
+    (2ms, 256, 1999us),
+    (-1us, 256, 100ms),
+  )
+  expect cycle_of_new_arbiter(skew, cycle, quiet_time) fails tasks.StopReport { reason: :panic, .. }
+}
+
+test "a run starts when no window has opened for more than the quiet time" {
+  var bus = new_bus()
+  expect give(edit bus, :a, 0, 0) == got(:deliver, 256)
+  expect give(edit bus, :a, 1, 10) == got(:deliver, 257)
+  expect give(edit bus, :b, 0, 60, :unreadable) == got(:bad, none)
+  expect give(edit bus, :b, 0, 110) == got(:late, 256)
+  expect give(edit bus, :a, 0, 111) == got(:deliver, 768)
+  expect give(edit bus, :b, 1, 112) == got(:deliver, 769)
+  bus.advance(at(120))
+  expect bus.restarts() == 1 and bus.skipped() == 0
+  expect bus.counts(:a) == Counts { missing: 1 }
+  expect bus.counts(:b) == Counts { missing: 3, bad: 1, late: 1 }
+}
+
+test "a copy joins its open window, even from more than half a cycle behind" {
+  var bus = new_bus(16)
+  for counter in 0..10 {
+    expect give(edit bus, :a, counter, 0) == got(:deliver, 16 + counter)
+  }
+
+  for counter in 0..10 {
+    expect give(edit bus, :b, counter, 2) == got(:duplicate, 16 + counter)
+  }
+
+  bus.advance(at(10))
+  expect bus.counts(:a) == Counts {} and bus.counts(:b) == Counts {}
+  expect bus.restarts() == 0 and bus.skipped() == 0
+}
+
+test "a stuck channel never passes for new traffic" {
+  var bus = new_bus()
+  for n in 0..1000 {
+    expect give(edit bus, :a, n % 256, n) == got(:deliver, 256 + n)
+    expect give(edit bus, :b, 0, n) == got(if n < 3 { :duplicate } else { :late }, 256)
+  }
+
+  expect bus.restarts() == 0 and bus.counts(:b).late == 997
+}
+
+test "a damaged copy gets a number, and a refused one plays no part" {
+  var bus = new_bus()
+  expect give(edit bus, :a, 255, 0) == got(:deliver, 511)
+  expect give(edit bus, :a, 0, 10, :damaged) == got(:bad, 512)
+  expect give(edit bus, :b, 0, 13) == got(:late, 512)
+  expect give(edit bus, :a, 100, 5) fails TimeWentBack { amount: 8ms }
+  expect give(edit bus, :a, 1, 20) == got(:deliver, 513)
+  expect bus.skipped() == 0
+}
+
+test "a stuck channel keeps its old number across a restart, and doesn't hide it" {
+  var bus = new_bus()
+  expect give(edit bus, :b, 0, 0) == got(:deliver, 256)
+  for time in [100, 200] { expect give(edit bus, :b, 0, time) == got(:late, 256) }
+  expect give(edit bus, :a, 0, 250) == got(:deliver, 512)
+  expect give(edit bus, :b, 0, 250, payload: "no") == got(:late, 256)
+  expect bus.restarts() == 1 and bus.skipped() == 0
+}
+
+test "the longest cycle wraps too, and time may jump from one end to the other" {
+  var bus = new_bus(1 << 32)
+  top = (1 << 32) - 1
+  first = Frame { sequence: u64(top), payload: "go" }
+  expect bus.receive(:a, first, MonotonicTime.distant_past(), _ => :valid).number == 2 * top + 1
+  expect give(edit bus, :a, top, 0) == got(:deliver, 3 * top + 2)
+  expect give(edit bus, :a, 0, 1) == got(:deliver, 3 * top + 3)
+  expect give(edit bus, :a, top + 1, 1) == got(:bad, none)
+  expect bus.receive(:a, first, MonotonicTime.distant_future(), _ => :valid).number == 5 * top + 4
+  expect bus.restarts() == 2
+}
+
+// A check can't edit a counter, so this one calls a port, whose calls a test can list.
+port Checker {
+  verdict(sequence: u64) readonly -> Validity
+}
+
+test "the check is called once for each copy, and sees the counter as it came" {
+  var bus = new_bus()
+  sequence = each(u64(7), 256, u64.max_value())
+  for index, time in [0, 1, 50, 0] {
+    Checker.verdict.answer_next(:valid)
+    frame = Frame { sequence, payload: "go" }
+    _ = bus.receive(:a, frame, at(time), it => Checker.verdict(it.sequence)) catch _ {
+      expect index == 3
+    }
+
+    expect Checker.verdict.calls.map(call => call.args.sequence) == List.filled(index + 1, sequence)
+  }
+}

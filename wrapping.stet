@@ -1,0 +1,105 @@
+// An arbiter for frames whose counter wraps, from a transmitter that may restart. It gives each
+// copy a full number, which never comes round again, and judges the copy by that.
+
+part of arbiter
+
+// What became of a copy, and which frame it was taken for.
+pub data Receipt {
+  outcome: Outcome,
+  // The copy's full number, which is higher for a newer frame. An unreadable copy has none.
+  number: i128?,
+}
+
+// A channel's latest valid or damaged copy.
+internal data LastCopy { counter: u64, number: i128, time: MonotonicTime }
+
+// It can't be copied, since each copy would deliver the same frame.
+pub unique type WrappingArbiter {
+  pub readonly skew: Skew,
+  pub readonly cycle: Cycle,
+  pub readonly quiet_time: Duration,
+  // The latest time that it has been given.
+  pub readonly now: MonotonicTime = MonotonicTime.distant_past(),
+  numbers: FullNumbers,
+  // No two open windows share a counter, since a copy with that counter would join the first.
+  windows: Windows = Windows {},
+  last_opened_at: MonotonicTime? = none,
+  last_copy: PerChannel<LastCopy?> = PerChannel { a: none, b: none },
+  restart_count: Int = 0,
+}
+
+// Frames carry a counter from 0 to one less than `cycle`. Once no window has opened for longer than
+// `quiet_time`, the transmitter is taken to have restarted.
+pub fn WrappingArbiter.new(skew: Skew, cycle: Cycle, quiet_time: Duration) -> WrappingArbiter {
+  require quiet_time >= skew
+
+  WrappingArbiter { skew, cycle, quiet_time, numbers: FullNumbers.new(cycle) }
+}
+
+// As `Arbiter.receive`, but the frame's `sequence` is its counter.
+pub fn WrappingArbiter.receive(
+  edit self,
+  channel: Channel,
+  frame: Frame,
+  now: MonotonicTime,
+  check: readonly fn(Frame) -> Validity,
+) -> Receipt fails TimeWentBack {
+  counter = frame.sequence
+  answer = check(frame)
+  validity = if counter < u64(@cycle) { answer } else { Validity.unreadable }
+  @advance(now)
+  if validity is not :valid { add_one(edit @windows.faults.on(channel).bad) }
+  if validity is :unreadable { return Receipt { outcome: :bad, number: none } }
+
+  number = @repeated_number(channel, counter)
+    else @windows.open.get(counter)?.number
+    else @open_if_new(counter)
+  @last_copy.on(channel) = LastCopy { counter, number, time: now }
+
+  // A stuck channel's counter comes round again, and the window that has it then is a newer
+  // frame's.
+  if edit @windows.open.get(counter) is some(window) and window.number == number {
+    return Receipt { outcome: window.add_copy(channel, validity, frame.payload), number }
+  }
+
+  add_one(edit @windows.faults.on(channel).late)
+  Receipt { outcome: :late, number }
+}
+
+// The number of the channel's last copy, if a copy with this counter is a repeat of it.
+fn WrappingArbiter.repeated_number(self, channel: Channel, counter: u64) -> i128? {
+  last = try @last_copy.on(channel)
+  if last.counter == counter and @now - last.time <= @quiet_time { last.number } else { none }
+}
+
+// Returns the number for a counter that has no open window, and opens one if that number is new.
+fn WrappingArbiter.open_if_new(edit self, counter: u64) -> i128 {
+  var number = @numbers.nearest(counter)
+  if @last_opened_at is some(time) and @now - time <= @quiet_time {
+    if not @numbers.add(number) { return number }
+  } else {
+    if @last_opened_at is not none { add_one(edit @restart_count) }
+    number = @numbers.start_run(counter)
+  }
+
+  @windows.add(counter, Window { number, opened_at: @now })
+  @last_opened_at = @now
+  number
+}
+
+// As `Arbiter.advance`.
+pub fn WrappingArbiter.advance(edit self, now: MonotonicTime) fails TimeWentBack {
+  if now < @now { fail TimeWentBack { amount: @now - now } }
+  @now = now
+  @windows.close_expired(now, @skew)
+}
+
+// A channel's counts over all the runs, as of the latest time that the arbiter was given.
+pub fn WrappingArbiter.counts(self, channel: Channel) -> Counts { @windows.faults.on(channel) }
+
+// How many full numbers neither channel has brought, between the lowest and the highest of each
+// run.
+pub fn WrappingArbiter.skipped(self) -> i128 { @numbers.skipped() }
+
+// How many runs have started after the first.
+pub fn WrappingArbiter.restarts(self) -> Int { @restart_count }
