@@ -6,23 +6,29 @@ import arbiter { Arbiter, Channel, Counts, Frame, Outcome, TimeWentBack, Validit
 type Few = Int where 0 <= it <= 3
 type Pause = Int where -1 <= it <= 2
 
-table Payload | text: Str {
-  go          | "go"
-  no          | "no"
-  empty       | ""
+pub table Payload | text: Str {
+  go              | "go"
+  no              | "no"
+  empty           | ""
 }
 
-data Sent { channel: Channel, sequence: Few, payload: Payload, validity: Validity }
-type Step = arrive(Pause, Sent) | wait(Pause)
+data Drawn { channel: Channel, sequence: Few, payload: Payload, validity: Validity }
+type Step = arrive(Pause, Drawn) | wait(Pause)
 
-data Arrival { sent: Sent, time: Int }
-data Model { skew: Int, now: Int = 0, history: List<Arrival> = [] }
+pub data Sent { channel: Channel, sequence: Int, payload: Payload, validity: Validity }
 
-fn Model.copies(self, sequence: Int) -> List<Arrival> {
+fn Drawn.sent(self) -> Sent {
+  Sent { channel: @channel, sequence: @sequence, payload: @payload, validity: @validity }
+}
+
+pub data Arrival { sent: Sent, time: Int }
+pub data Model { skew: Int, now: Int = 0, history: List<Arrival> = [] }
+
+pub fn Model.copies(self, sequence: Int) -> List<Arrival> {
   @history.filter(it => it.sent.sequence == sequence and it.sent.validity != :unreadable)
 }
 
-fn Model.is_closed(self, sequence: Int, time: Int) -> Bool {
+pub fn Model.is_closed(self, sequence: Int, time: Int) -> Bool {
   @copies(sequence).any(earlier => time - earlier.time > @skew)
 }
 
@@ -43,7 +49,7 @@ fn Model.is_late(self, arrival: Arrival) -> Bool {
   arrival.sent.validity != :unreadable and @is_closed(arrival.sent.sequence, arrival.time)
 }
 
-fn Model.receive(edit self, sent: Sent) -> Outcome {
+pub fn Model.receive(edit self, sent: Sent) -> Outcome {
   disagreed = @disagrees(sent.sequence)
   arrival = Arrival { sent, time: @now }
   @history.push(arrival)
@@ -53,10 +59,10 @@ fn Model.receive(edit self, sent: Sent) -> Outcome {
   if @disagrees(sent.sequence) and not disagreed { :disagreement } else { :duplicate }
 }
 
-fn Model.counts(self, channel: Channel) -> Counts {
+pub fn Model.counts(self, channel: Channel) -> Counts {
   own = @history.filter(it => it.sent.channel == channel)
   Counts {
-    missing: [0, 1, 2, 3].count(sequence => {
+    missing: Set.of(@history.map(it => it.sent.sequence)).count(sequence => {
       @is_closed(sequence, @now) and @copies_in_time(sequence).all(sent => sent.channel != channel)
     }),
     bad: own.count(it => it.sent.validity != :valid),
@@ -65,15 +71,15 @@ fn Model.counts(self, channel: Channel) -> Counts {
 }
 
 fn Model.skipped(self) -> Int {
-  brought = @history.filter(it => it.sent.validity != :unreadable).map(it => Int(it.sent.sequence))
+  brought = @history.filter(it => it.sent.validity != :unreadable).map(it => it.sent.sequence)
   lowest = brought.min() else return 0
   highest = brought.max() else return 0
   highest - lowest + 1 - Set.of(brought).size
 }
 
-fn clock(time: Int) -> MonotonicTime { MonotonicTime.distant_past() + 1h + time * 1us }
+pub fn clock(time: Int) -> MonotonicTime { MonotonicTime.distant_past() + 1h + time * 1us }
 
-fn give(edit bus: Arbiter, sent: Sent, time: Int) -> Outcome {
+fn give(edit bus: Arbiter, sent: Drawn, time: Int) -> Outcome {
   frame = Frame { sequence: u64(sent.sequence), payload: sent.payload.text }
   bus.receive(sent.channel, frame, clock(time), _ => sent.validity)
 }
@@ -87,7 +93,7 @@ fn compare(skew: Few, steps: [Step]) {
       :wait(-1) => expect bus.advance(clock(model.now - 1)) fails TimeWentBack { .. }
       :arrive(pause, sent) => {
         model.now += pause
-        expect give(edit bus, sent, model.now) == model.receive(sent)
+        expect give(edit bus, sent, model.now) == model.receive(sent.sent())
       }
       :wait(pause) => {
         model.now += pause
@@ -110,7 +116,7 @@ test "every way for three copies of a frame to arrive matches the model" {
   for channel in Channel.all {
     for validity in Validity.all {
       for payload in Payload.all {
-        sent = Sent { channel, sequence: 1, payload, validity }
+        sent = Drawn { channel, sequence: 1, payload, validity }
         for pause in 0..=1 { choices.push(:arrive(pause, sent)) }
       }
     }

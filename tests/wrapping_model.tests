@@ -1,0 +1,119 @@
+// Compares the arbiter with a cycle with a slow model. The model numbers each copy by the four
+// rules in README.md, from the whole history, and leaves the rest to the model of the plain
+// arbiter.
+import arbiter { Channel, Frame, Receipt, TimeWentBack, Validity, WrappingArbiter }
+import random
+import ./model { Arrival, Model, Payload, Sent, clock }
+
+data WrappingModel {
+  cycle: Int,
+  quiet_time: Int,
+  // Its history has full numbers in place of counters.
+  plain: Model,
+  // The numbers that each run was the first to give.
+  runs: List<List<Int>> = [],
+}
+
+fn WrappingModel.number(edit self, channel: Channel, counter: Int) -> Int {
+  now = @plain.now
+  cycle = @cycle
+  copies = @plain.history.filter(it => it.sent.validity != :unreadable)
+  if copies.last_where(it => it.sent.channel == channel) is some(previous)
+      and previous.sent.sequence % cycle == counter
+      and now - previous.time <= @quiet_time {
+    return previous.sent.sequence
+  }
+
+  numbers = @runs.flat_map(run => copy run)
+  if numbers.first_where(it => it % cycle == counter and not @plain.is_closed(it, now))
+      is some(open) {
+    return open
+  }
+
+  highest = numbers.max() else 0
+  candidates = List.filled_by(highest / cycle + 3, turns => turns * cycle + counter)
+  if numbers.all(it => now - @plain.copies(it)[0].time > @quiet_time) {
+    first = candidates.first_where(it => it >= highest + cycle) else panic("too few candidates")
+    @runs.push([first])
+    return first
+  }
+
+  nearest = candidates.min_by(it => ((it - highest).abs(), it)) else panic("no candidates")
+  if not numbers.has(nearest) { @runs[@runs.size - 1].push(nearest) }
+  nearest
+}
+
+fn WrappingModel.receive(edit self, sent: Sent) -> Receipt {
+  if sent.validity == :unreadable or sent.sequence >= @cycle {
+    return Receipt { outcome: @plain.receive(Sent { ..sent, validity: :unreadable }), number: none }
+  }
+
+  number = @number(sent.channel, sent.sequence)
+  Receipt { outcome: @plain.receive(Sent { ..sent, sequence: number }), number: i128(number) }
+}
+
+fn WrappingModel.skipped(self) -> Int {
+  @runs.sum(run => {
+    numbers = run.sorted()
+    numbers[numbers.size - 1] - numbers[0] + 1 - numbers.size
+  })
+}
+
+// The ranges are small, so that counters often meet and pauses often end on a limit.
+type Few = Int where 0 <= it <= 3
+type SmallCycle = Int where 3 <= it <= 8
+type Counter = Int where 0 <= it <= 8
+type Pause = Int where -1 <= it <= 7
+
+data Settings { skew: Few, cycle: SmallCycle, quiet_past_skew: Few }
+type Step = arrive(Pause, Channel, Counter, Payload, Validity) | wait(Pause)
+
+fn compare(settings: Settings, steps: [Step]) {
+  Settings { skew, cycle, quiet_past_skew } = settings
+  quiet_time = Int(skew) + quiet_past_skew
+  var bus = WrappingArbiter.new(skew * 1us, cycle, quiet_time * 1us)
+  var model = WrappingModel { cycle, quiet_time, plain: Model { skew } }
+  bus.advance(clock(0))
+  for step in steps {
+    match step {
+      :wait(-1) => expect bus.advance(clock(model.plain.now - 1)) fails TimeWentBack { .. }
+      :wait(pause) => {
+        model.plain.now += pause
+        bus.advance(clock(model.plain.now))
+      }
+      :arrive(pause, channel, counter, payload, validity) => {
+        frame = Frame { sequence: u64(counter), payload: payload.text }
+        now = clock(model.plain.now + pause)
+        if pause < 0 {
+          expect bus.receive(channel, frame, now, _ => validity) fails TimeWentBack { .. }
+        } else {
+          model.plain.now += pause
+          expect bus.receive(channel, frame, now, _ => validity)
+            == model.receive(Sent { channel, sequence: counter, payload, validity })
+        }
+      }
+    }
+
+    for channel in Channel.all { expect bus.counts(channel) == model.plain.counts(channel) }
+    expect bus.skipped() == model.skipped() and bus.restarts() == max(model.runs.size - 1, 0)
+  }
+}
+
+test "any mix of copies and waits matches the model" (settings: Settings, steps: List<Step>) {
+  compare(settings, steps)
+}
+
+// Generated steps seldom keep one run going for several cycles, so these pause less.
+test "busy traffic matches the model" (settings: Settings, seed: u32) {
+  var rng = random.new(seed), steps = List<Step>()
+  for _ in 0..50 {
+    pause = [-1, 0, 0, 0, 0, 1, 1, 1, 2, 3][rng.below(10)]
+    validity = [Validity.valid, :valid, :valid, :damaged, :unreadable][rng.below(5)]
+    counter = rng.below(settings.cycle + 1)
+    steps.push(
+      :arrive(pause, Channel.all[rng.below(2)], counter, Payload.all[rng.below(2)], validity)
+    )
+  }
+
+  compare(settings, steps)
+}
