@@ -10,10 +10,10 @@ trap 'rm -f "$program"' EXIT
 # Checks a program that has the given line in its main.
 check() {
   cat > "$program" <<END
-import arbiter { Arbiter, Frame }
+import arbiter { Arbiter, Frame, WrappingArbiter }
 
 fn main() {
-  var bus = Arbiter.new(2ms), calls = 0
+  var bus = $new, calls = 0
   frame = Frame { sequence: 1, payload: "go" }
   now = Clock.monotonic()
   $1
@@ -33,12 +33,17 @@ refused() {
   fi
 }
 
-check 'bus.advance(now)'
+for new in 'Arbiter.new(2ms)' 'WrappingArbiter.new(2ms, 256, 100ms)'; do
+  check 'bus.advance(now)'
 
-# A second arbiter with the same history would deliver the next frame again.
-refused unmet-trait 'var twin = copy bus; twin.advance(now)'
+  # A second arbiter with the same history would deliver the next frame again.
+  refused unmet-trait 'var twin = copy bus; twin.advance(now)'
 
-refused private-field 'bus.now = now'
-refused private-field 'bus.skew = 1s'
-refused private-field 'bus.windows.open.clear()'
-refused capture-edited '_ = bus.receive(:b, frame, now, _ => { calls += 1; :valid })'
+  refused private-field 'bus.now = now'
+  refused private-field 'bus.skew = 1s'
+  refused private-field 'bus.windows.open.clear()'
+  refused capture-edited '_ = bus.receive(:b, frame, now, _ => { calls += 1; :valid })'
+done
+
+refused private-field 'bus.cycle = 16'
+refused private-field 'bus.quiet_time = 0s'
