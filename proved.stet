@@ -6,7 +6,9 @@
 
 must be proved
 
-import ./arbiter { Arbiter, Channel, Frame, Outcome, Skew, TimeWentBack, Validity, Window, add_one }
+import ./arbiter {
+  Arbiter, Channel, Frame, Outcome, Skew, TimeWentBack, Validity, Window, WrappingArbiter, add_one,
+}
 
 part proofs/missing
 
@@ -210,6 +212,19 @@ pub fn receive_never_panics(
 ) fails TimeWentBack {
   // At 16 bytes each, this many gaps would take four petabytes.
   proved require arbiter.gap_count() < (1 << 48) - 1
+  claim never panics except [add_one]
+
+  _ = arbiter.receive(channel, frame, now, shown => check.of(shown))
+}
+
+// An arbiter with a cycle forgets its old gaps, so this holds however long it has run.
+pub fn wrapping_receive_never_panics(
+  edit arbiter: WrappingArbiter,
+  channel: Channel,
+  frame: Frame,
+  now: MonotonicTime,
+  check: Check,
+) fails TimeWentBack {
   claim never panics except [add_one]
 
   _ = arbiter.receive(channel, frame, now, shown => check.of(shown))

@@ -27,11 +27,25 @@ pub unique type WrappingArbiter {
   last_copy: PerChannel<LastCopy?> = PerChannel { a: none, b: none },
   restart_count: Int = 0,
 }
+  claim @numbers.cycle == @cycle and @quiet_time >= @skew
+  claim if @last_opened_at is some(time) {
+    time <= @now and @numbers.highest >= @cycle
+  } else {
+    @numbers.highest == 0
+  }
+  claim every _, window in @windows.open {
+    @last_opened_at is some(time) and window.opened_at <= time and @now - window.opened_at <= @skew
+  }
+  claim every method {
+    @skew == old @skew and @cycle == old @cycle and @quiet_time == old @quiet_time
+  }
 
 // Frames carry a counter from 0 to one less than `cycle`. Once no window has opened for longer than
 // `quiet_time`, the transmitter is taken to have restarted.
 pub fn WrappingArbiter.new(skew: Skew, cycle: Cycle, quiet_time: Duration) -> WrappingArbiter {
   require quiet_time >= skew
+  claim result.skew == skew and result.cycle == cycle and result.quiet_time == quiet_time
+  claim never panics
 
   WrappingArbiter { skew, cycle, quiet_time, numbers: FullNumbers.new(cycle) }
 }
@@ -44,6 +58,10 @@ pub fn WrappingArbiter.receive(
   now: MonotonicTime,
   check: readonly fn(Frame) -> Validity,
 ) -> Receipt fails TimeWentBack {
+  claim fails == (now < old @now)
+  claim if fails { identical(self, old self) } else { @now == now }
+  claim if succeeds and result.outcome is :deliver { check(frame) is :valid }
+
   counter = frame.sequence
   answer = check(frame)
   validity = if counter < u64(@cycle) { answer } else { Validity.unreadable }
@@ -74,6 +92,8 @@ fn WrappingArbiter.repeated_number(self, channel: Channel, counter: u64) -> i128
 
 // Returns the number for a counter that has no open window, and opens one if that number is new.
 fn WrappingArbiter.open_if_new(edit self, counter: u64) -> i128 {
+  proved require counter < @cycle and not @windows.open.has(counter)
+
   var number = @numbers.nearest(counter)
   if @last_opened_at is some(time) and @now - time <= @quiet_time {
     if not @numbers.add(number) { return number }
@@ -89,17 +109,30 @@ fn WrappingArbiter.open_if_new(edit self, counter: u64) -> i128 {
 
 // As `Arbiter.advance`.
 pub fn WrappingArbiter.advance(edit self, now: MonotonicTime) fails TimeWentBack {
+  claim fails == (now < old @now)
+  claim if fails { identical(self, old self) } else { @now == now }
+  claim if succeeds { closed_expired(old @windows, @windows, now, @skew) }
+  claim never panics except [add_one]
+
   if now < @now { fail TimeWentBack { amount: @now - now } }
   @now = now
   @windows.close_expired(now, @skew)
 }
 
 // A channel's counts over all the runs, as of the latest time that the arbiter was given.
-pub fn WrappingArbiter.counts(self, channel: Channel) -> Counts { @windows.faults.on(channel) }
+pub fn WrappingArbiter.counts(self, channel: Channel) -> Counts {
+  claim never panics
+
+  @windows.faults.on(channel)
+}
 
 // How many full numbers neither channel has brought, between the lowest and the highest of each
 // run.
-pub fn WrappingArbiter.skipped(self) -> i128 { @numbers.skipped() }
+pub fn WrappingArbiter.skipped(self) -> i128 {
+  claim never panics
+
+  @numbers.skipped()
+}
 
 // How many runs have started after the first.
 pub fn WrappingArbiter.restarts(self) -> Int { @restart_count }

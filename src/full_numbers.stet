@@ -18,12 +18,33 @@ pub type FullNumbers {
   given: Int = 0,
   spanned: i128 = 0,
 }
+  claim are_disjoint(@gaps)
+  // Filling the lowest number in reach can leave the rest of its gap just out of reach.
+  claim every gap in @gaps.entries() {
+    @lowest < gap.value and @lowest_in_reach() - 1 <= gap.key < @highest
+  }
+  // Each number moves these by less than two cycles, so they can't overflow before `given` does.
+  claim 0 <= @lowest <= @highest <= i128(@given) * (1 << 33)
+  claim 0 <= @spanned <= i128(@given) * (1 << 33)
+
+// The lowest number that `nearest` can return.
+pub spec fn FullNumbers.lowest_in_reach(self) -> Int { @highest - @cycle / 2 }
+
+// Whether the latest run has given out the number. It's only right for a number that's in reach.
+pub spec fn FullNumbers.has(self, number: Int) -> Bool {
+  @lowest <= number <= @highest and not is_in_gap(@gaps, number)
+}
 
 pub fn FullNumbers.new(cycle: Cycle) -> FullNumbers { FullNumbers { cycle } }
 
 // Returns the new run's first number. It's a whole cycle clear of the last run, which leaves room
 // for the numbers that arrive out of order below it.
 pub fn FullNumbers.start_run(edit self, counter: u64) -> i128 {
+  proved require counter < @cycle
+  claim result % @cycle == counter and @cycle <= result - old @highest < 2 * @cycle
+  claim @lowest == result and @highest == result and @has(result)
+  claim @skipped() == (old self).skipped()
+
   number = first_with_counter(counter, @cycle, from: @highest + @cycle)
   add_one(edit @given)
   @spanned += 1
@@ -35,15 +56,29 @@ pub fn FullNumbers.start_run(edit self, counter: u64) -> i128 {
 
 // The number with this counter that's nearest to the highest, or the lower of two that tie.
 pub fn FullNumbers.nearest(self, counter: u64) -> i128 {
+  proved require counter < @cycle
+  claim result.floor_mod(@cycle) == counter and -@cycle <= 2 * (result - @highest) < @cycle
+
   first_with_counter(counter, @cycle, from: @highest - @cycle / 2)
 }
 
 fn first_with_counter(counter: u64, cycle: Cycle, from: i128) -> i128 {
+  proved require counter < cycle and -cycle <= from <= 1 << 100
+  claim result.floor_mod(cycle) == counter and from <= result < from + cycle
+
   from + (i128(counter) - from).floor_mod(cycle)
 }
 
 // Adds a number from `nearest` to the latest run. Returns false if it was there already.
 pub fn FullNumbers.add(edit self, number: i128) -> Bool {
+  proved require @highest >= @cycle and -@cycle <= 2 * (number - @highest) < @cycle
+  claim result == not (old self).has(number)
+  claim @lowest == min(old @lowest, number) and @highest == max(old @highest, number)
+  claim every other: i128 {
+    if other >= @lowest_in_reach() { @has(other) == (other == number or (old self).has(other)) }
+  }
+
+  proof gaps_are_limited(self)
   if number > @highest {
     add_gap(edit @gaps, @highest + 1, number - 1)
     forget_gaps(edit @gaps, below: number - @cycle / 2)
@@ -65,11 +100,27 @@ pub fn FullNumbers.add(edit self, number: i128) -> Bool {
 pub fn FullNumbers.skipped(self) -> i128 { @spanned - @given }
 
 fn add_gap(edit gaps: SortedMap<i128, i128>, first: i128, last: i128) {
+  require gaps.size < Size.max_items()
+  proved require are_disjoint(gaps)
+  proved require every gap in gaps.entries() { first > last or gap.key < first or last < gap.value }
+  claim are_disjoint(gaps) and gaps.size <= old gaps.size + 1
+  claim every number: i128 {
+    is_in_gap(gaps, number) == (first <= number <= last or is_in_gap(old gaps, number))
+  }
+
+  claim never panics
+
   if first <= last { _ = gaps.put(last, first) }
 }
 
 // Returns false if the number wasn't in a gap.
 fn fill_gap(edit gaps: SortedMap<i128, i128>, number: i128) -> Bool {
+  proved require are_disjoint(gaps) and gaps.size < 1 << 32
+  claim are_disjoint(gaps) and result == is_in_gap(old gaps, number)
+  claim every other: i128 {
+    is_in_gap(gaps, other) == (other != number and is_in_gap(old gaps, other))
+  }
+
   var not_below = gaps.iter().at_least(number)
   gap = not_below.next() else return false
   (first, last) = (gap.value, gap.key)
@@ -82,9 +133,42 @@ fn fill_gap(edit gaps: SortedMap<i128, i128>, number: i128) -> Bool {
 }
 
 fn forget_gaps(edit gaps: SortedMap<i128, i128>, below: i128) {
+  proved require are_disjoint(gaps)
+  claim are_disjoint(gaps) and every gap in gaps.entries() { gap.key >= below }
+  claim every gap in gaps.entries() { (old gaps).entries().has(gap) }
+  claim every gap in (old gaps).entries() { gap.key < below or gaps.entries().has(gap) }
+
   while gaps.first() is some(gap) and gap.key < below {
     decreases gaps.size
+    invariant are_disjoint(gaps)
+    invariant every kept in gaps.entries() { (old gaps).entries().has(kept) }
+    invariant every other in (old gaps).entries() { other.key < below or gaps.entries().has(other) }
 
     _ = gaps.pop_first()
   }
+}
+
+spec fn is_in_gap(gaps: SortedMap<i128, i128>, number: Int) -> Bool {
+  any gap in gaps.entries() { gap.value <= number <= gap.key }
+}
+
+spec fn are_disjoint(gaps: SortedMap<i128, i128>) -> Bool {
+  gaps.is_valid() and every lower in gaps.entries() {
+    lower.value <= lower.key and every higher in gaps.entries() {
+      if lower.key < higher.key { lower.key < higher.value }
+    }
+  }
+}
+
+// However many gaps and restarts there have been, the cycle limits how many gaps are kept.
+proof fn gaps_are_limited(numbers: FullNumbers) {
+  claim numbers.gaps.size <= numbers.cycle / 2 + 1
+
+  numbers.gaps.size_counts_entries()
+  pigeonhole_in_range(
+    numbers.gaps.entries(),
+    gap => gap.key,
+    numbers.lowest_in_reach() - 1,
+    numbers.highest,
+  )
 }

@@ -2,7 +2,7 @@
 // kind of traffic is timed against steady traffic, as in pace.stet.
 //
 // To measure memory by hand, pass it a number of frames and a name, as in `10000 gaps`.
-import arbiter { Counts, Frame, WrappingArbiter }
+import arbiter { Counts, Frame, Validity, WrappingArbiter }
 
 const max_slowdown = 100
 
@@ -24,6 +24,10 @@ fn Traffic.counter(self, n: Int) -> Int {
   }
 }
 
+fn check(frame: Frame) -> Validity {
+  if frame.payload.size == 64 { :valid } else { :unreadable }
+}
+
 // Sends each frame on channel a alone. Returns the time that it all took.
 fn run(traffic: Traffic, frames: Int, limit: Duration) -> Duration {
   var bus = WrappingArbiter.new(2ms, traffic.cycle, 100ms), highest = 0
@@ -33,7 +37,7 @@ fn run(traffic: Traffic, frames: Int, limit: Duration) -> Duration {
     counter = traffic.counter(n)
     highest = max(highest, counter)
     frame = Frame { sequence: u64(counter), payload }
-    receipt = bus.receive(:a, frame, start + n * traffic.period, _ => :valid)
+    receipt = bus.receive(:a, frame, start + n * traffic.period, check)
     if receipt.outcome is not :deliver { panic("{traffic.name}: frame {n} wasn't delivered") }
     if n % 1000 == 0 and Clock.monotonic() - start > limit {
       panic("{traffic.name}: only {n} of {frames} frames in {limit}")
