@@ -7,10 +7,11 @@
 must be proved
 
 import ./arbiter {
-  Arbiter, Channel, Frame, Outcome, Skew, TimeWentBack, Validity, Window, WrappingArbiter, add_one,
+  Arbiter, Channel, Cycle, Frame, Outcome, Receipt, Skew, TimeWentBack, Validity, Window,
+  WrappingArbiter, add_one,
 }
 
-part proofs/missing
+part proofs/missing, proofs/wrapping
 
 // A function that takes a closure is only proved for the closures that it's passed. So this stands
 // for any application's check, as a table of its answers. The proofs hold for every such table,
@@ -28,7 +29,7 @@ fn Check.of(self, frame: Frame) -> Validity {
 // `validity` is what the check says of the whole copy, whatever the arbiter may have asked it.
 data Entry {
   channel: Channel,
-  sequence: u64,
+  sequence: i128,
   payload: List<u8>,
   validity: Validity,
   time: MonotonicTime,
@@ -89,7 +90,8 @@ pub type Recording { arbiter: Arbiter, log: List<Entry> }
   // The rest tie the arbiter's state to the log.
   claim every entry in @log {
     entry.time <= @arbiter.now
-      and (entry.validity is :unreadable or @arbiter.has_seen(entry.sequence))
+      and 0 <= entry.sequence < 1 << 64
+      and (entry.validity is :unreadable or @arbiter.has_seen(u64(entry.sequence)))
   }
 
   claim every sequence: u64 {
@@ -245,7 +247,7 @@ spec fn Entry.is_copy_of(self, sequence: Int) -> Bool {
   @sequence == sequence and @validity is not :unreadable
 }
 
-spec fn Entry.is_valid_copy_of(self, sequence: u64) -> Bool {
+spec fn Entry.is_valid_copy_of(self, sequence: Int) -> Bool {
   @sequence == sequence and @validity is :valid
 }
 
@@ -282,25 +284,25 @@ spec fn is_skipped(log: [Entry], number: Int) -> Bool {
     and (any higher: u64 { higher > number and has_copy(log, higher) })
 }
 
-spec fn has_valid_copy(log: [Entry], sequence: u64) -> Bool {
+spec fn has_valid_copy(log: [Entry], sequence: Int) -> Bool {
   any entry in log { entry.is_valid_copy_of(sequence) }
 }
 
-spec fn contradict(x: Entry, y: Entry, sequence: u64) -> Bool {
+spec fn contradict(x: Entry, y: Entry, sequence: Int) -> Bool {
   x.is_valid_copy_of(sequence)
     and y.is_valid_copy_of(sequence)
     and x.channel != y.channel
     and x.payload != y.payload
 }
 
-spec fn disagrees(log: [Entry], sequence: u64) -> Bool {
+spec fn disagrees(log: [Entry], sequence: Int) -> Bool {
   any x in log {
     any y in log { contradict(x, y, sequence) }
   }
 }
 
 // Whether an open window holds what the log says of its frame.
-spec fn describes(window: Window, log: [Entry], sequence: u64) -> Bool {
+spec fn describes(window: Window, log: [Entry], sequence: Int) -> Bool {
   (any entry in log {
     entry.is_copy_of(sequence) and entry.time == window.opened_at
   })

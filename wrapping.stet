@@ -136,3 +136,15 @@ pub fn WrappingArbiter.skipped(self) -> i128 {
 
 // How many runs have started after the first.
 pub fn WrappingArbiter.restarts(self) -> Int { @restart_count }
+
+// These let proved.stet describe the arbiter's state, without being able to change it.
+
+internal spec fn WrappingArbiter.full_numbers(self) -> FullNumbers { @numbers }
+
+internal spec fn WrappingArbiter.window(self, counter: u64) -> Window? {
+  @windows.open.get(counter)
+}
+
+internal spec fn WrappingArbiter.last_copy_on(self, channel: Channel) -> LastCopy? {
+  @last_copy.on(channel)
+}
