@@ -11,7 +11,7 @@ import ./arbiter {
   WrappingArbiter, add_one,
 }
 
-part proofs/missing, proofs/wrapping
+part proofs/missing, proofs/numbering, proofs/wrapping
 
 // A function that takes a closure is only proved for the closures that it's passed. So this stands
 // for any application's check, as a table of its answers. The proofs hold for every such table,
@@ -34,6 +34,8 @@ data Entry {
   validity: Validity,
   time: MonotonicTime,
   outcome: Outcome,
+  // The count of restarts just after this copy, if the arbiter has a cycle.
+  restarts: Int = 0,
 }
 
 pub type Recording { arbiter: Arbiter, log: List<Entry> }

@@ -148,3 +148,5 @@ internal spec fn WrappingArbiter.window(self, counter: u64) -> Window? {
 internal spec fn WrappingArbiter.last_copy_on(self, channel: Channel) -> LastCopy? {
   @last_copy.on(channel)
 }
+
+internal spec fn WrappingArbiter.last_opening(self) -> MonotonicTime? { @last_opened_at }

@@ -114,6 +114,7 @@ pub fn WrappingRecording.receive(
     validity: if frame.sequence < u64(@arbiter.cycle) { check.of(frame) } else { :unreadable },
     time: now,
     outcome: receipt.outcome,
+    restarts: @arbiter.restarts(),
   })
 
   receipt

@@ -1,0 +1,204 @@
+// Which full number each copy gets, and when a run starts, in terms of the log alone.
+
+part of proved
+
+// This only stands apart from WrappingRecording to keep each proof short.
+pub type Numbering { recording: WrappingRecording }
+  // After a restart, every number is higher than all those before it. The one exception is a stuck
+  // channel's repeat, whose number is still that of its own run, and which is late.
+  claim every before in @recording.log {
+    every after in @recording.log {
+      if before.restarts < after.restarts and after.is_numbered() and before.is_numbered() {
+        after.sequence > before.sequence
+          or (after.outcome is :late and any earlier in @recording.log {
+            earlier.restarts < after.restarts
+              and earlier.channel == after.channel
+              and earlier.is_copy_of(after.sequence)
+          })
+      }
+    }
+  }
+
+  // The rest tie the arbiter's state to the log.
+  claim every entry in @recording.log { entry.restarts <= @recording.arbiter.restarts() }
+  claim @recording.arbiter.full_numbers().highest == highest_number(@recording.log)
+  claim every entry in @recording.log {
+    if entry.is_numbered() and entry.restarts < @recording.arbiter.restarts() {
+      entry.sequence < @recording.arbiter.full_numbers().lowest_in_reach()
+        and entry.sequence < @recording.arbiter.full_numbers().lowest
+    }
+  }
+
+  claim every entry in @recording.log {
+    if entry.is_numbered() and entry.sequence < @recording.arbiter.full_numbers().lowest {
+      any earlier in @recording.log {
+        earlier.restarts < @recording.arbiter.restarts()
+          and earlier.channel == entry.channel
+          and earlier.is_copy_of(entry.sequence)
+      }
+    }
+  }
+
+  claim every counter: u64 {
+    if @recording.arbiter.window(counter) is some(window) {
+      window.number >= @recording.arbiter.full_numbers().lowest
+    }
+  }
+
+  claim every channel: Channel {
+    if @recording.arbiter.last_copy_on(channel) is some(last) {
+      previous_copy(@recording.log, channel) is some(entry)
+        and entry.sequence == last.number
+        and entry.time == last.time
+    } else {
+      previous_copy(@recording.log, channel) is none
+    }
+  }
+
+  claim if @recording.arbiter.last_opening() is some(time) {
+    (every entry in @recording.log {
+      entry.validity is :unreadable
+        or any first in @recording.log { first.is_copy_of(entry.sequence) and first.time <= time }
+    })
+      and any last in @recording.log {
+        last.is_numbered() and every entry in @recording.log {
+          if entry.is_copy_of(last.sequence) { entry.time >= time }
+        }
+      }
+  }
+
+pub fn Numbering.new(skew: Skew, cycle: Cycle, quiet_time: Duration) -> Numbering {
+  require quiet_time >= skew
+  claim result.recording.arbiter.restarts() == 0
+
+  Numbering { recording: WrappingRecording.new(skew, cycle, quiet_time) }
+}
+
+pub fn Numbering.advance(edit self, now: MonotonicTime) fails TimeWentBack {
+  claim @recording.arbiter.restarts() == old @recording.arbiter.restarts()
+
+  @recording.advance(now)
+}
+
+pub fn Numbering.receive(
+  edit self,
+  channel: Channel,
+  frame: Frame,
+  now: MonotonicTime,
+  check: Check,
+) -> Receipt fails TimeWentBack {
+  spec log = old @recording.log
+  spec cycle = old @recording.arbiter.cycle
+  spec skew = old @recording.arbiter.skew
+  spec quiet_time = old @recording.arbiter.quiet_time
+
+  // A valid or damaged copy gets its number by the first of the four rules that fits.
+  spec repeated = repeated_number(log, channel, frame.sequence, now, cycle, quiet_time)
+  spec open = open_number(log, frame.sequence, now, cycle, skew)
+  spec is_quiet = has_been_quiet(log, now, quiet_time)
+  spec highest = highest_number(log)
+  claim if succeeds and result.number is some(number) {
+    if repeated is some(earlier) {
+      number == earlier
+    } else if open is some(earlier) {
+      number == earlier
+    } else if is_quiet {
+      highest + cycle <= number < highest + 2 * cycle
+    } else {
+      -cycle <= 2 * (number - highest) < cycle
+    }
+  }
+
+  // Each run after the first is a restart, and nothing else is.
+  spec starts_run = repeated is none and is_quiet
+  claim if succeeds {
+    @recording.arbiter.restarts()
+      == old @recording.arbiter.restarts()
+        + Int(result.number is not none and starts_run and highest > 0)
+  }
+
+  proof open_number_is_kept(@recording, frame.sequence, now)
+  proof quiet_is_kept(self, now)
+  @recording.receive(channel, frame, now, check)
+}
+
+proof fn open_number_is_kept(recording: WrappingRecording, counter: u64, now: MonotonicTime) {
+  spec arbiter = recording.arbiter
+  spec found = open_number(recording.log, counter, now, arbiter.cycle, arbiter.skew)
+  claim if now >= arbiter.now {
+    if arbiter.window(counter) is some(window) and now - window.opened_at <= arbiter.skew {
+      found is some(number) and number == window.number
+    } else {
+      found is none
+    }
+  }
+}
+
+proof fn quiet_is_kept(numbering: Numbering, now: MonotonicTime) {
+  spec arbiter = numbering.recording.arbiter
+  claim has_been_quiet(numbering.recording.log, now, arbiter.quiet_time)
+    == not (arbiter.last_opening() is some(time) and now - time <= arbiter.quiet_time)
+}
+
+spec fn Entry.is_numbered(self) -> Bool { @validity is not :unreadable }
+
+spec fn previous_copy(log: [Entry], channel: Channel) -> Entry? {
+  claim if result is some(entry) {
+    log.has(entry) and entry.is_numbered() and entry.channel == channel
+  }
+
+  last = try log.last()
+  if last.channel == channel and last.is_numbered() {
+    last
+  } else {
+    previous_copy(log[..log.size - 1], channel)
+  }
+}
+
+spec fn repeated_number(
+  log: [Entry],
+  channel: Channel,
+  counter: u64,
+  now: MonotonicTime,
+  cycle: Cycle,
+  quiet_time: Duration,
+) -> Int? {
+  previous = try previous_copy(log, channel)
+  if previous.sequence % cycle == counter and now - previous.time <= quiet_time {
+    previous.sequence
+  } else {
+    none
+  }
+}
+
+spec fn open_number(
+  log: [Entry],
+  counter: u64,
+  now: MonotonicTime,
+  cycle: Cycle,
+  skew: Skew,
+) -> Int? {
+  opaque
+
+  log.first_where(entry => {
+    entry.is_numbered()
+      and entry.sequence % cycle == counter
+      and not has_closed(log, entry.sequence, now, skew)
+  })?.sequence
+}
+
+// Whether every frame's window opened more than the quiet time ago.
+spec fn has_been_quiet(log: [Entry], now: MonotonicTime, quiet_time: Duration) -> Bool {
+  opaque
+
+  every entry in log {
+    entry.validity is :unreadable or any first in log {
+      first.is_copy_of(entry.sequence) and now - first.time > quiet_time
+    }
+  }
+}
+
+spec fn highest_number(log: [Entry]) -> Int {
+  last = log.last() else return 0
+  max(highest_number(log[..log.size - 1]), last.sequence)
+}
