@@ -274,6 +274,10 @@ internal spec fn Arbiter.has_seen(self, sequence: u64) -> Bool { @seen.has(seque
 
 internal spec fn Arbiter.is_in_gap(self, number: Int) -> Bool { @seen.is_in_gap(number) }
 
+internal spec fn Arbiter.is_skipped_with(self, added: u64, count: Int) -> Bool {
+  @seen.is_count_with(added, count)
+}
+
 internal spec fn Arbiter.gap_count(self) -> Int { @seen.gap_count() }
 
 internal spec fn Arbiter.open_windows(self) -> [MapEntry<u64, Window>] {

@@ -7,11 +7,12 @@
 must be proved
 
 import ./arbiter {
-  Arbiter, Channel, Cycle, Frame, Outcome, Receipt, Skew, TimeWentBack, Validity, Window,
-  WrappingArbiter, add_one,
+  Arbiter, Channel, Cycle, Frame, Outcome, PerChannel, Receipt, Skew, TimeWentBack, Validity,
+  Window, WrappingArbiter, add_one,
 }
+import ./src/full_numbers { FullNumbers }
 
-part proofs/missing, proofs/numbering, proofs/wrapping
+part proofs/missing, proofs/numbering, proofs/unwrapped, proofs/wrapping
 
 // A function that takes a closure is only proved for the closures that it's passed. So this stands
 // for any application's check, as a table of its answers. The proofs hold for every such table,

@@ -150,3 +150,11 @@ internal spec fn WrappingArbiter.last_copy_on(self, channel: Channel) -> LastCop
 }
 
 internal spec fn WrappingArbiter.last_opening(self) -> MonotonicTime? { @last_opened_at }
+
+internal spec fn WrappingArbiter.open_windows(self) -> [MapEntry<u64, Window>] {
+  @windows.open.entry_list()
+}
+
+internal spec fn WrappingArbiter.count_due(self, channel: Channel, now: MonotonicTime) -> Int {
+  count_missing(@windows.open, channel, now, @skew)
+}

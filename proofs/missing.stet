@@ -34,7 +34,7 @@ proof fn missing_on_channel(recording: Recording, channel: Channel, now: Monoton
   log = recording.log
   skew = arbiter.skew
   windows = arbiter.open_windows()
-  count_by_key(windows, window => is_due(window, channel, now, skew))
+  count_by_key(windows, entry => entry.key, window => is_due(window, channel, now, skew))
 
   // A frame is missing now if it was before, or if its open window has just run out. It can't be
   // both.
@@ -48,7 +48,12 @@ proof fn missing_on_channel(recording: Recording, channel: Channel, now: Monoton
     range_list(0, 1 << 64),
     sequence => is_missing(log, sequence, channel, now, skew),
     sequence => is_missing(log, sequence, channel, arbiter.now, skew),
-    sequence => passes(windows, sequence, window => is_due(window, channel, now, skew)),
+    sequence => passes(
+      windows,
+      entry => entry.key,
+      sequence,
+      window => is_due(window, channel, now, skew),
+    ),
   )
 }
 
@@ -69,24 +74,34 @@ proof fn counts_add(
   claim numbers.count(whole) == numbers.count(first) + numbers.count(second)
 }
 
-// Counting a map's windows is the same as trying every possible key.
-proof fn count_by_key(entries: [MapEntry<u64, Window>], test: fn(Window) -> Bool) {
-  require entries.all_distinct(entry => entry.key)
+// Counting a map's windows is the same as trying every possible key, or whatever else tells them
+// apart.
+proof fn count_by_key(
+  entries: [MapEntry<u64, Window>],
+  key_of: fn(MapEntry<u64, Window>) -> Int,
+  test: fn(Window) -> Bool,
+) {
+  require entries.all_distinct(key_of), every entry in entries { 0 <= key_of(entry) < 1 << 64 }
   claim entries.count(entry => test(entry.value))
-    == range_list(0, 1 << 64).count(key => passes(entries, key, test))
+    == range_list(0, 1 << 64).count(key => passes(entries, key_of, key, test))
 
   if entries.last() is some(last) {
     rest = entries[..entries.size - 1]
-    count_by_key(rest, test)
+    count_by_key(rest, key_of, test)
     count_differs_at(
       range_list(0, 1 << 64),
-      last.key,
-      key => passes(entries, key, test),
-      key => passes(rest, key, test),
+      key_of(last),
+      key => passes(entries, key_of, key, test),
+      key => passes(rest, key_of, key, test),
     )
   }
 }
 
-spec fn passes(entries: [MapEntry<u64, Window>], key: Int, test: fn(Window) -> Bool) -> Bool {
-  any entry in entries { entry.key == key and test(entry.value) }
+spec fn passes(
+  entries: [MapEntry<u64, Window>],
+  key_of: fn(MapEntry<u64, Window>) -> Int,
+  key: Int,
+  test: fn(Window) -> Bool,
+) -> Bool {
+  any entry in entries { key_of(entry) == key and test(entry.value) }
 }

@@ -78,6 +78,8 @@ pub fn FullNumbers.add(edit self, number: i128) -> Bool {
     if other >= @lowest_in_reach() { @has(other) == (other == number or (old self).has(other)) }
   }
 
+  claim @skipped() == (old self).skipped() + (old self).change_in_skipped(number)
+
   proof gaps_are_limited(self)
   if number > @highest {
     add_gap(edit @gaps, @highest + 1, number - 1)
@@ -94,6 +96,11 @@ pub fn FullNumbers.add(edit self, number: i128) -> Bool {
 
   add_one(edit @given)
   true
+}
+
+// Past either end, a new number skips those that it jumps over. Between them, it fills a gap.
+pub spec fn FullNumbers.change_in_skipped(self, added: Int) -> Int {
+  if @has(added) { 0 } else { max(max(added - @highest, @lowest - added), 0) - 1 }
 }
 
 // How many numbers are absent between the ends of a run, over all the runs.

@@ -35,6 +35,7 @@ pub fn SequenceSet.new() -> SequenceSet {
 pub fn SequenceSet.add(edit self, number: u64) -> Bool {
   claim result == not (old self).has(number)
   claim every other: u64 { @has(other) == (other == number or (old self).has(other)) }
+  claim (old self).is_count_with(number, @count_in_gaps)
 
   if @runs.size >= Size.max_items() { too_many_runs(@runs.size) }
   @add_within_limit(number)
@@ -45,6 +46,7 @@ fn SequenceSet.add_within_limit(edit self, number: u64) -> Bool {
   require @runs.size < Size.max_items()
   claim result == not (old self).has(number)
   claim every other: u64 { @has(other) == (other == number or (old self).has(other)) }
+  claim (old self).is_count_with(number, @count_in_gaps)
   claim never panics
 
   // The number's run takes in the one that starts just above it, and the one that ends just below.
@@ -82,10 +84,23 @@ pub spec fn SequenceSet.is_in_gap(self, number: Int) -> Bool {
     and (any higher: u64 { higher > number and @has(higher) })
 }
 
+// Whether `count_in_gaps` becomes `count` when the number is added, by where that falls.
+pub spec fn SequenceSet.is_count_with(self, added: u64, count: Int) -> Bool {
+  change = count - @count_in_gaps
+  if @has(added) or every other: u64 { not @has(other) } { return change == 0 }
+  if @is_in_gap(added) { return change == -1 }
+
+  // It makes a gap of the numbers between itself and the nearest member.
+  change >= 0 and (@has(added - change - 1) or @has(added + change + 1)) and every other: u64 {
+    not (added - change <= other <= added + change and @has(other))
+  }
+}
+
 // What `count_in_gaps` will be once a new number has been added.
 fn SequenceSet.count_in_gaps_with(self, added: u64) -> u64 {
   proved require not @has(added)
   claim result == range_list(0, 1 << 64).count(number => @is_in_gap_with(added, number))
+  claim @is_count_with(added, result)
 
   lowest = @runs.first()?.value else return 0
   highest = @runs.last()?.key else return 0
