@@ -30,7 +30,7 @@ fn main() {
 }
 ```
 
-demo/main.stet is a fuller program, with a wire format and a CRC. To run it: `stet run demo/main.stet`.
+If your frames carry a short counter, or the transmitter can restart, see [Counters that wrap](#counters-that-wrap). demo/main.stet is a fuller program, with a wire format and a CRC. To run it: `stet run demo/main.stet`.
 
 ## The calls
 | Call | What it does |
@@ -61,12 +61,87 @@ A frame's *window* opens when its first valid or damaged copy arrives, and lasts
 
 **Frames are delivered as they arrive,** so an older one can follow a newer. If that matters, as when each command replaces the last, compare their numbers before you act.
 
-**Sequence numbers can't come round again.** They're 64 bits wide, so widen a counter that wraps, and make a new arbiter if the transmitter restarts.
+**An `Arbiter`'s sequence numbers can't come round again.** They're 64 bits wide, and one that's reused is late. For a counter that wraps or restarts, use a `WrappingArbiter`.
 
 **Cost.** A copy of a 64-byte frame takes about 0.1 µs. If the numbers are scattered at random, that rises to about 2 µs after ten million frames. The arbiter keeps one payload for each open window, and 16 to 32 bytes for each gap in the numbers that it has seen. So consecutive numbers take constant memory, but gaps add up for as long as it lives.
 
+## Counters that wrap
+A `WrappingArbiter` is for frames whose `sequence` is a counter from 0 to one less than a *cycle*. It gives each copy a *full number*, which doesn't wrap, and the rules above for windows, outcomes and counts apply to that. When no window has opened for longer than a *quiet time*, it takes the transmitter to have restarted, and begins a new *run* of higher numbers.
+
+```stet
+import bus/arbiter { Channel, Frame, Validity, WrappingArbiter }
+
+type Controller { bus: WrappingArbiter, newest: i128 = 0 }
+
+// A real check needs a checksum that covers the counter too.
+fn check(frame: Frame) -> Validity { if frame.payload.size == 4 { :valid } else { :unreadable } }
+
+fn Controller.on_copy(edit self, channel: Channel, frame: Frame, now: MonotonicTime) {
+  receipt = @bus.receive(channel, frame, now, check)
+  number = receipt.number else return
+  match receipt.outcome {
+    :deliver if number > @newest => {
+      @newest = number
+      Console.print("frame {number}: {frame.payload.utf8_lossy()}")
+    }
+    :deliver => Console.print("frame {number} is out of date")
+    :disagreement => Console.print("ALARM on frame {number}")
+    :duplicate | :bad | :late => {}
+  }
+}
+
+fn main() {
+  // An 8-bit counter at a frame each millisecond takes 128 ms for half a cycle. A channel can lag
+  // by 10 ms, and a restart takes at least 300 ms. So a quiet time of 100 ms fits.
+  var door = Controller { bus: WrappingArbiter.new(2ms, cycle: 256, quiet_time: 100ms) }
+  start = Clock.monotonic()
+  door.on_copy(:a, Frame { sequence: 254, payload: "open" }, start)        // frame 510: open
+  door.on_copy(:a, Frame { sequence: 0, payload: "shut" }, start + 2ms)    // frame 512: shut
+  door.on_copy(:b, Frame { sequence: 255, payload: "stop" }, start + 3ms)  // frame 511 is out of date
+  door.on_copy(:a, Frame { sequence: 0, payload: "open" }, start + 400ms)  // frame 768: open
+  Console.print("{door.bus.restarts()} restart")                           // 1 restart
+}
+```
+
+| Call | What it does |
+|-|-|
+| `WrappingArbiter.new(skew, cycle, quiet_time)` | The cycle is any whole number from 3 to 2^32, and the quiet time is at least the skew. |
+| `receive(channel, frame, now, check)` | Returns a `Receipt`, with the copy's `outcome` and its full `number`. That's an `i128`, or none for an unreadable copy. |
+| `advance(now)`, `counts(channel)` | As above. The counts carry on across runs. |
+| `skipped()` | Counts within each run, and adds them up. The jump between runs adds none. |
+| `restarts()` | Counts the runs after the first. |
+
+Your check sees the frame as it came. A copy whose counter is out of range is unreadable, whatever the check says. Unreadable and refused copies play no part in the numbering, and any other gets its full number by the first rule that fits:
+1. **A repeat.** Its channel's previous copy had the same counter, no more than the quiet time ago. It gets that copy's number, even one from an earlier run, so a stuck driver can't pass for new traffic.
+2. **An open window.** A frame with that counter has an open window. It gets that frame's number.
+3. **A new run.** No window has ever opened, or more than the quiet time has passed since one last did. It gets the lowest number with its counter as the remainder that's at least a cycle above the highest so far (0 at first).
+4. **The nearest.** It gets the number with that remainder that's nearest to the highest so far, or the lower of two that tie.
+
+### Limits
+A short counter can't settle everything. If the transmitter counts in ones, and each valid or damaged copy keeps to the first six limits here, every outcome and count is what an `Arbiter` gives for the same frames numbered without wrapping. A stuck channel's repeats of one frame are always inside them, if each comes within the quiet time of the last. Outside them, no full number is delivered twice, but one frame can be delivered under two numbers, or be lost.
+
+| The limit | Past it |
+|-|-|
+| A copy is at most half a cycle behind the newest frame so far, unless its window is still open. | A channel that lags further passes for new traffic. Its stale frame is delivered as the newest, and the real frame with that number is late or raises a false alarm. |
+| A copy is less than half a cycle ahead of the newest frame. | If both channels lose about half a cycle of frames within the quiet time, the next ones pass for old, and are late or look out of date. |
+| The cycle doesn't go round within the skew: no copy has the counter of another frame whose window is open. | It's taken for that frame's copy, so it's dropped or raises a false alarm. |
+| A channel's next copy, within the quiet time, isn't a whole number of cycles from its last. | It's taken for a repeat, and only the other channel can deliver that frame. |
+| Once no new frame has come for longer than the quiet time, no copy of a frame from before that silence follows. | A channel that lags by more than the quiet time can start a run, or join one, and its frames are delivered again. A stuck driver that sends less often than that is such a channel. |
+| The first copy after such a silence is of the next frame. | The frames that were lost in the silence aren't counted as skipped. |
+| A transmitter that restarts is first silent for longer than the quiet time. | A restart with no pause isn't noticed. If the counter lands behind the newest frame, the numbers that it reuses are late, until it catches up or no window has opened for the quiet time. If it lands ahead, the jump is counted as skipped. |
+
+### Choosing the quiet time
+- Make it longer than a channel can ever lag, and than a stuck driver takes to repeat itself.
+- Make it shorter than the transmitter's quickest restart, from the last copy before it to the first after.
+- Make it shorter than half a cycle takes at the fastest rate. Then an outage of both channels that's too long for the counter starts a new run, and the frames after it are delivered.
+- If you can, make it longer than the ordinary pause between frames. A longer pause loses no frame, but `restarts()` counts it.
+
+If no time fits the first three, you need a longer counter, or a transmitter that waits before it starts.
+
+**Cost.** A copy takes about 0.1 µs. The arbiter keeps one payload for each open window, and 32 to 64 bytes for each gap within half a cycle of the highest number. It forgets older gaps and earlier runs. So with a 16-bit counter the gaps take at most about 1 MB. With a 32-bit one, half a cycle is two billion frames, and ten million gaps in that stretch take 300 to 500 MB. Numbers scattered over such a cycle take about 2 µs each.
+
 ## What's proved
-These hold for any series of copies and waits, with payloads of any size, and any check. proved.stet runs the real arbiter beside a log of its calls, and states the rules in terms of that log.
+For an `Arbiter`, these hold for any series of copies and waits, with payloads of any size, and any check. proved.stet runs the real arbiter beside a log of its calls, and states the rules in terms of that log.
 - No sequence number is delivered twice, and every delivered copy passed the check, as a whole.
 - A frame's first valid copy is delivered at once, unless it's late. Unreadable copies never cost a frame, whatever numbers they carry.
 - A valid or damaged copy is late exactly when it comes after its window has closed, and then it isn't delivered.
@@ -78,14 +153,25 @@ These hold for any series of copies and waits, with payloads of any size, and an
 - A call fails only if its time goes back, and then nothing changes. The rules above leave out a copy that was refused in that way.
 - The package's own loops end. The calls in the table can't panic, short of a negative skew, a count passing 2^63, memory running out or your check panicking. For `receive`, that's proved of any arbiter with fewer than 2^48 − 1 gaps, which would take four petabytes.
 
+For a `WrappingArbiter`, these hold for any traffic, inside the limits or not (proofs/wrapping.stet and proofs/numbering.stet).
+- Each valid or damaged copy gets its full number by the four rules, and `restarts()` counts the runs after the first.
+- No full number is delivered twice, and every delivered copy passed the check and had its counter in range.
+- After a restart, every full number is higher than all those before it. The exception is a stuck channel's repeat, which keeps its own run's number and is late.
+- The rules above for delivery, lateness, the alarm and the `bad` and `late` counts hold by full number.
+- It keeps no window that has closed, and at most one gap more than half the cycle.
+- A call fails only if its time goes back, and then nothing changes. Its loops end, and its calls can't panic, short of a refused setting, a count passing 2^63, memory running out or your check panicking.
+
+Inside the limits, each outcome, each channel's counts and `skipped()` are proved to be those of an `Arbiter` that's given the same frames without wrapping, and the same answers from the check (proofs/unwrapped.stet). Outside them, its `missing` counts and `skipped()` are only tested.
+
 **Where the proofs stop.** They take your check's answers and your timestamps as true. A garbled number that the check calls `:valid` or `:damaged` opens that number's window, and can cost the real frame. One timestamp far in the future, even on an unreadable copy, gets both channels' copies refused until that time. Stet proves a function only for the closures that it's passed, so the proofs pass a check that looks its answer up in a table, by sequence number and payload, and they hold for every table. That stands for any check whose answer depends on the frame alone. A check that reads something else too, as the demo's does, is covered as long as it's called once for each copy, which is only tested.
 
-**Checked at run time.** `Arbiter.new` panics if the skew is negative.
+**Checked at run time.** Either `new` panics if the skew is negative, and `WrappingArbiter.new` if the cycle is out of range or the quiet time is less than the skew.
 
 **Only tested.**
-- That panic, the amount in a `TimeWentBack`, and that the check is called exactly once for each copy.
+- Those panics, the amount in a `TimeWentBack`, and that the check is called exactly once for each copy.
 - That the compiler refuses to copy an arbiter, to change its fields from outside, or to pass it a check that edits a variable (test/misuse.sh).
-- That `receive`, `counts` and `skipped` keep their pace as the gaps add up, with numbers in several orders (test/pace.stet).
+- That `receive`, `counts` and `skipped` keep their pace as the gaps add up, with numbers in several orders (test/pace.stet, test/wrapping_load.stet).
+- That the examples on this page print what their comments say (test/readme.sh), and what happens past each limit (tests/wrapping.tests).
 - The demo's outcomes, with its wire format, and that its CRC refuses what a stuck cable sends.
 
-The outcomes, the counts and `skipped()` are also compared with a model that remembers every copy (tests/model.tests), and totals are checked over millions of frames (test/load.stet). The costs above were measured by hand.
+The outcomes, the counts and `skipped()` are also compared with a model that remembers every copy (tests/model.tests, tests/wrapping_model.tests), and totals are checked over millions of frames (test/load.stet, test/wrapping_load.stet). The costs above were measured by hand.

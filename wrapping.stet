@@ -135,7 +135,11 @@ pub fn WrappingArbiter.skipped(self) -> i128 {
 }
 
 // How many runs have started after the first.
-pub fn WrappingArbiter.restarts(self) -> Int { @restart_count }
+pub fn WrappingArbiter.restarts(self) -> Int {
+  claim never panics
+
+  @restart_count
+}
 
 // These let proved.stet describe the arbiter's state, without being able to change it.
 

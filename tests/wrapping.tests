@@ -158,3 +158,62 @@ test "the check is called once for each copy, and sees the counter as it came" {
     expect Checker.verdict.calls.map(call => call.args.sequence) == List.filled(index + 1, sequence)
   }
 }
+
+// The rest show what README.md says will happen past each of its limits.
+
+// Channel a has brought frames 16 to 25, one each millisecond up to 9.
+fn busy_bus() -> WrappingArbiter {
+  var bus = new_bus(16)
+  for n in 0..10 { expect give(edit bus, :a, n, n) == got(:deliver, 16 + n) }
+  bus
+}
+
+test "a channel that lags by more than half a cycle takes a coming frame's number" {
+  var bus = busy_bus()
+  expect give(edit bus, :b, 1, 9) == got(:late, 17)
+  expect give(edit bus, :b, 0, 9) == got(:deliver, 32)
+  expect give(edit bus, :a, 0, 16) == got(:late, 32)
+}
+
+test "after half a cycle is lost on both channels, frames pass for old" {
+  var bus = busy_bus()
+  expect give(edit bus, :a, 1, 17) == got(:late, 17)
+}
+
+test "a cycle that goes round within the skew raises a false alarm" {
+  var bus = new_bus(3)
+  for counter in 0..3 {
+    expect give(edit bus, :a, counter, 0) == got(:deliver, 3 + counter)
+  }
+
+  expect give(edit bus, :b, 0, 1, payload: "no") == got(:disagreement, 3)
+}
+
+test "a channel that comes back a whole cycle later passes for a stuck one" {
+  var bus = busy_bus()
+  for n in 10..25 {
+    expect give(edit bus, :b, n % 16, n) == got(:deliver, 16 + n)
+  }
+
+  expect give(edit bus, :a, 9, 25) == got(:late, 25)
+  expect give(edit bus, :b, 9, 25) == got(:deliver, 41)
+}
+
+test "a channel that lags by more than the quiet time has its frame delivered again" {
+  var bus = busy_bus()
+  expect give(edit bus, :b, 9, 110) == got(:deliver, 41) and bus.restarts() == 1
+}
+
+test "frames that are lost in a silence aren't counted as skipped" {
+  var bus = busy_bus()
+  expect give(edit bus, :a, 12, 110) == got(:deliver, 44) and bus.skipped() == 0
+}
+
+test "a restart with no pause is late until the quiet time has passed, or skips ahead" {
+  var behind = busy_bus(), ahead = busy_bus()
+  expect give(edit behind, :a, 2, 10) == got(:late, 18)
+  expect give(edit behind, :a, 3, 109) == got(:late, 19)
+  expect give(edit behind, :a, 4, 110) == got(:deliver, 52)
+  expect give(edit ahead, :a, 0, 10) == got(:deliver, 32)
+  expect ahead.skipped() == 6 and ahead.restarts() == 0
+}
