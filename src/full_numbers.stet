@@ -147,9 +147,6 @@ fn forget_gaps(edit gaps: SortedMap<i128, i128>, below: i128) {
 
   while gaps.first() is some(gap) and gap.key < below {
     decreases gaps.size
-    invariant are_disjoint(gaps)
-    invariant every kept in gaps.entries() { (old gaps).entries().has(kept) }
-    invariant every other in (old gaps).entries() { other.key < below or gaps.entries().has(other) }
 
     _ = gaps.pop_first()
   }
@@ -171,7 +168,6 @@ spec fn are_disjoint(gaps: SortedMap<i128, i128>) -> Bool {
 proof fn gaps_are_limited(numbers: FullNumbers) {
   claim numbers.gaps.size <= numbers.cycle / 2 + 1
 
-  numbers.gaps.size_counts_entries()
   pigeonhole_in_range(
     numbers.gaps.entries(),
     gap => gap.key,

@@ -58,6 +58,12 @@ fn SequenceSet.add_within_limit(edit self, number: u64) -> Bool {
 
   @count_in_gaps = @count_in_gaps_with(number)
   first = if number > 0 { @runs.remove(number - 1) else number } else { number }
+
+  // The new run touches none but the one that it replaces.
+  prove every run in @runs.entries() {
+    run.key == last or run.key + 1 < first or last + 1 < run.value
+  }
+
   _ = @runs.put(last, first)
 
   prove every other: u64 { @has(other) == (other == number or (old self).has(other)) }
