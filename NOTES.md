@@ -1,9 +1,7 @@
 # Notes
 
 ## Open questions about the spec
-Both are about an arbiter with a cycle, which follows its ticket to the letter.
-1. **Should a channel that comes back from a dropout pass for a stuck one?** If it loses one frame short of a whole cycle, all within the quiet time, its next copy has the same counter as its last. That's a repeat, so it's late, and the frame depends on the other channel alone. Comparing payloads could tell most of these apart, but then a stuck driver whose payload varies would pass for new traffic.
-2. **Should a stale copy be able to start a run?** A driver that's stuck, but sends less often than the quiet time, isn't repeating. On a silent bus each of its copies starts a run and is delivered. On a busy one it can take the number of a frame that's still to come, which is then late. Letting a repeat come after any time would stop both, but would drop a restarted transmitter's first frame whenever its counter was that of the last.
+1. **Should a restarted transmitter's frame be able to join a window from before the restart?** I take the "next new frame" to be the next copy that isn't a repeat and has no open window, so telling the arbiter closes no window. The other channel's copy of the last old frame is then still matched with the first. But a new frame that comes within the skew of an old one with the same counter is taken for its copy, and is dropped or raises a false alarm. Closing the windows would stop that, but the old frame's second copy would then start the run and be delivered again, even with both channels healthy.
 
 ## Rules that must always hold
 A frame is known by its number. That's its sequence number on an arbiter made from a skew alone, and its full number on one with a cycle.
@@ -16,6 +14,8 @@ A frame is known by its number. That's its sequence number on an arbiter made fr
 7. Every full number in a run is higher than all those of earlier runs.
 8. Wrapping alone loses nothing. If the transmitter counts in ones, and the traffic is inside README.md's limits, each outcome and count is what an arbiter made from a skew alone gives for the same frames numbered without wrapping.
 9. The memory of an arbiter with a cycle may depend on the cycle and the open windows, but doesn't keep growing with gaps or restarts.
+10. Once the arbiter is told of a restart, the next new frame starts a run, and has a higher full number than every frame before it.
+11. An arbiter that's never told of a restart starts a run only at its first frame, or after the quiet time.
 
 ## Other rules
 - A copy is missing if its frame's window closes with no valid or damaged copy from that channel. So a copy that's unreadable or late is counted as missing too, unless the channel brought another in time.
@@ -23,4 +23,5 @@ A frame is known by its number. That's its sequence number on an arbiter made fr
 - A channel may repeat a frame. A good repeat can stand in for a bad copy, and every valid copy inside the window is compared. A channel that only contradicts itself raises no alarm until the other has a valid copy.
 - The check is called once for each copy, even one that turns out to be late, has a counter that's out of range or is refused for its time.
 - A number that neither channel brought isn't counted as missing.
-- A full number belongs to the run in which it was first given. So a stuck channel's repeats keep their old number after a restart. They're late, and add nothing to the new run's skipped numbers.
+- A full number belongs to the run in which it was first given. So a repeat keeps its old number after a restart, and so does a copy whose window is still open. Neither adds to the new run's skipped numbers.
+- A copy that joins a window from before a restart is judged as usual. So if it's its frame's first valid copy, it's delivered, even after the new run has started.
