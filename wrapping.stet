@@ -26,6 +26,8 @@ pub unique type WrappingArbiter {
   last_opened_at: MonotonicTime? = none,
   last_copy: PerChannel<LastCopy?> = PerChannel { a: none, b: none },
   restart_count: Int = 0,
+  // Whether it has been told of a restart whose run hasn't started yet.
+  is_restart_due: Bool = false,
 }
   claim @numbers.cycle == @cycle and @quiet_time >= @skew
   claim if @last_opened_at is some(time) {
@@ -95,10 +97,11 @@ fn WrappingArbiter.open_if_new(edit self, counter: u64) -> i128 {
   proved require counter < @cycle and not @windows.open.has(counter)
 
   var number = @numbers.nearest(counter)
-  if @last_opened_at is some(time) and @now - time <= @quiet_time {
+  if not @is_restart_due and @last_opened_at is some(time) and @now - time <= @quiet_time {
     if not @numbers.add(number) { return number }
   } else {
     if @last_opened_at is not none { add_one(edit @restart_count) }
+    @is_restart_due = false
     number = @numbers.start_run(counter)
   }
 
@@ -117,6 +120,21 @@ pub fn WrappingArbiter.advance(edit self, now: MonotonicTime) fails TimeWentBack
   if now < @now { fail TimeWentBack { amount: @now - now } }
   @now = now
   @windows.close_expired(now, @skew)
+}
+
+// Tells it that the transmitter has restarted, so the next new frame starts a run without waiting
+// for the quiet time. Call it after the last old frame has arrived, and before the first new one.
+// It advances to `now` too. If this fails, nothing has changed.
+pub fn WrappingArbiter.note_restart(edit self, now: MonotonicTime) fails TimeWentBack {
+  claim fails == (now < old @now)
+  claim if fails { identical(self, old self) } else { @now == now }
+  claim if succeeds { closed_expired(old @windows, @windows, now, @skew) }
+  claim never panics except [add_one]
+
+  // The open windows and each channel's last copy are kept. Otherwise an old frame's second copy,
+  // or a stuck driver's repeat, would start the run and be delivered again.
+  @advance(now)
+  @is_restart_due = true
 }
 
 // A channel's counts over all the runs, as of the latest time that the arbiter was given.

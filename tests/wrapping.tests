@@ -3,11 +3,11 @@ import arbiter { Channel, Counts, Frame, Outcome, Receipt, TimeWentBack, Validit
 import sim
 import tasks
 
-fn at(time: Int) -> MonotonicTime { MonotonicTime.distant_past() + 1h + time * 1ms }
+pub fn at(time: Int) -> MonotonicTime { MonotonicTime.distant_past() + 1h + time * 1ms }
 
-fn new_bus(cycle: Int = 256) -> WrappingArbiter { WrappingArbiter.new(2ms, cycle, 100ms) }
+pub fn new_bus(cycle: Int = 256) -> WrappingArbiter { WrappingArbiter.new(2ms, cycle, 100ms) }
 
-fn give(
+pub fn give(
   edit bus: WrappingArbiter,
   channel: Channel,
   counter: Int,
@@ -18,7 +18,7 @@ fn give(
   bus.receive(channel, Frame { sequence: u64(counter), payload }, at(time), _ => validity)
 }
 
-fn got(outcome: Outcome, number: i128?) -> Receipt { Receipt { outcome, number } }
+pub fn got(outcome: Outcome, number: i128?) -> Receipt { Receipt { outcome, number } }
 
 test "numbers carry on when the counter wraps" {
   var bus = new_bus()
