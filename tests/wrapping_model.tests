@@ -12,6 +12,8 @@ data WrappingModel {
   plain: Model,
   // The numbers that each run was the first to give.
   runs: List<List<Int>> = [],
+  // How many frames there had been, each time that it was told of a restart.
+  told_after: List<Int> = [],
 }
 
 fn WrappingModel.number(edit self, channel: Channel, counter: Int) -> Int {
@@ -32,7 +34,8 @@ fn WrappingModel.number(edit self, channel: Channel, counter: Int) -> Int {
 
   highest = numbers.max() else 0
   candidates = List.filled_by(highest / cycle + 3, turns => turns * cycle + counter)
-  if numbers.all(it => now - @plain.copies(it)[0].time > @quiet_time) {
+  if @told_after.has(numbers.size)
+      or numbers.all(it => now - @plain.copies(it)[0].time > @quiet_time) {
     first = candidates.first_where(it => it >= highest + cycle) else panic("too few candidates")
     @runs.push([first])
     return first
@@ -52,6 +55,8 @@ fn WrappingModel.receive(edit self, sent: Sent) -> Receipt {
   Receipt { outcome: @plain.receive(Sent { ..sent, sequence: number }), number: i128(number) }
 }
 
+fn WrappingModel.note_restart(edit self) { @told_after.push(@runs.sum(run => run.size)) }
+
 fn WrappingModel.skipped(self) -> Int {
   @runs.sum(run => {
     numbers = run.sorted()
@@ -66,7 +71,7 @@ type Counter = Int where 0 <= it <= 8
 type Pause = Int where -1 <= it <= 7
 
 data Settings { skew: Few, cycle: SmallCycle, quiet_past_skew: Few }
-type Step = arrive(Pause, Channel, Counter, Payload, Validity) | wait(Pause)
+type Step = arrive(Pause, Channel, Counter, Payload, Validity) | wait(Pause) | tell(Pause)
 
 fn compare(settings: Settings, steps: [Step]) {
   Settings { skew, cycle, quiet_past_skew } = settings
@@ -80,6 +85,12 @@ fn compare(settings: Settings, steps: [Step]) {
       :wait(pause) => {
         model.plain.now += pause
         bus.advance(clock(model.plain.now))
+      }
+      :tell(-1) => expect bus.note_restart(clock(model.plain.now - 1)) fails TimeWentBack { .. }
+      :tell(pause) => {
+        model.plain.now += pause
+        model.note_restart()
+        bus.note_restart(clock(model.plain.now))
       }
       :arrive(pause, channel, counter, payload, validity) => {
         frame = Frame { sequence: u64(counter), payload: payload.text }
@@ -101,12 +112,15 @@ fn compare(settings: Settings, steps: [Step]) {
 
 test "any mix of copies and waits matches the model" (settings: Settings, steps: List<Step>) {
   compare(settings, steps)
+  compare(settings, steps.filter(step => step is not :tell(_)))
 }
 
 // Generated steps seldom keep one run going for several cycles, so these pause less.
 test "busy traffic matches the model" (settings: Settings, seed: u32) {
   var rng = random.new(seed), steps = List<Step>()
+  is_ever_told = each(false, true)
   for _ in 0..50 {
+    if is_ever_told and rng.below(6) == 0 { steps.push(:tell(rng.below(3) - 1)) }
     pause = [-1, 0, 0, 0, 0, 1, 1, 1, 2, 3][rng.below(10)]
     validity = [Validity.valid, :valid, :valid, :damaged, :unreadable][rng.below(5)]
     counter = rng.below(settings.cycle + 1)
