@@ -10,6 +10,7 @@ table Traffic | cycle: Int | period: Duration {
   steady      | 256        | 1ms
   gaps        | 256        | 1ms
   restarts    | 256        | 200ms
+  told        | 256        | 1ms
   long_gaps   | 1 << 32    | 1ms
   scattered   | 1 << 32    | 1ms
 }
@@ -17,7 +18,7 @@ table Traffic | cycle: Int | period: Duration {
 fn Traffic.counter(self, n: Int) -> Int {
   match self {
     :steady => n % 256
-    :gaps | :restarts => 2 * n % 256
+    :gaps | :restarts | :told => 2 * n % 256
     :long_gaps => 2 * n
     // No two are alike, since the factor is odd, and all are within half a cycle of each other.
     :scattered => n * 663_608_943 % (1 << 30)
@@ -37,7 +38,9 @@ fn run(traffic: Traffic, frames: Int, limit: Duration) -> Duration {
     counter = traffic.counter(n)
     highest = max(highest, counter)
     frame = Frame { sequence: u64(counter), payload }
-    receipt = bus.receive(:a, frame, start + n * traffic.period, check)
+    now = start + n * traffic.period
+    if traffic is :told { bus.note_restart(now) }
+    receipt = bus.receive(:a, frame, now, check)
     if receipt.outcome is not :deliver { panic("{traffic.name}: frame {n} wasn't delivered") }
     if n % 1000 == 0 and Clock.monotonic() - start > limit {
       panic("{traffic.name}: only {n} of {frames} frames in {limit}")
@@ -49,7 +52,7 @@ fn run(traffic: Traffic, frames: Int, limit: Duration) -> Duration {
   (skipped, restarts) = match traffic {
     :steady => (0, 0)
     :gaps | :long_gaps => (frames - 1, 0)
-    :restarts => (0, frames - 1)
+    :restarts | :told => (0, frames - 1)
     :scattered => (highest + 1 - frames, 0)
   }
 
@@ -69,7 +72,7 @@ fn main() {
   }
 
   limit = run(:steady, 10_000_000, 5m) * max_slowdown
-  for traffic in [Traffic.gaps, :restarts] { _ = run(traffic, 10_000_000, limit) }
+  for traffic in [Traffic.gaps, :restarts, :told] { _ = run(traffic, 10_000_000, limit) }
 
   // With the longest cycle, none of these gaps is old enough to forget.
   for traffic in [Traffic.long_gaps, :scattered] { _ = run(traffic, 1_000_000, limit / 10) }

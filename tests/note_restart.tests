@@ -1,5 +1,5 @@
 // Cases for telling the arbiter with a cycle of a restart. Times are in milliseconds.
-import arbiter { Counts, TimeWentBack, WrappingArbiter }
+import arbiter { Channel, Counts, TimeWentBack, WrappingArbiter }
 import ./wrapping { at, give, got, new_bus }
 
 // Both channels have brought frames 256 to 265, one each millisecond up to 9.
@@ -116,4 +116,55 @@ test "a stuck channel doesn't start the run, and keeps its old number" {
   expect give(edit bus, :a, 0, 22) == got(:deliver, 768)
   expect give(edit bus, :b, 9, 23) == got(:late, 265)
   expect bus.restarts() == 1 and bus.skipped() == 0
+}
+
+// The rest show what README.md says will happen past each of the call's limits.
+
+test "if it's told too early, an old frame starts the run, and the real restart is missed" {
+  var bus = healthy_bus()
+  bus.note_restart(at(9))
+  expect give(edit bus, :a, 10, 10) == got(:deliver, 522)
+  expect give(edit bus, :a, 0, 20) == got(:deliver, 512)
+  expect bus.restarts() == 1 and bus.skipped() == 9
+}
+
+test "if it's told too late, the frames before the call are judged in the old run" {
+  var bus = healthy_bus()
+  expect give(edit bus, :a, 0, 20) == got(:late, 256)
+  bus.note_restart(at(21))
+  expect give(edit bus, :a, 1, 21) == got(:deliver, 769) and bus.restarts() == 1
+}
+
+test "if it's told after the run has started, another starts" {
+  var bus = healthy_bus()
+  expect give(edit bus, :a, 0, 200) == got(:deliver, 768)
+  bus.note_restart(at(200))
+  expect give(edit bus, :a, 1, 201) == got(:deliver, 1025) and bus.restarts() == 2
+}
+
+test "an old frame's copy that misses its window is delivered again, in the new run" {
+  var bus = new_bus()
+  expect give(edit bus, :a, 9, 0) == got(:deliver, 265)
+  bus.note_restart(at(1))
+  (has_run_started, stale) = each((false, 521), (true, 777))
+  if has_run_started { expect give(edit bus, :a, 0, 2) == got(:deliver, 768) }
+  expect give(edit bus, :b, 9, 3) == got(:deliver, stale) and bus.restarts() == 1
+
+  // The real frames now look older, and the one with that number is lost.
+  expect give(edit bus, :a, 1, 4) == got(:deliver, stale - 8)
+  expect give(edit bus, :a, 9, 12) == got(:late, stale)
+}
+
+test "a new frame with the counter of an open window is taken for that frame's copy" {
+  var bus = healthy_bus()
+  bus.note_restart(at(9))
+  expect give(edit bus, :a, 8, 10, payload: "no") == got(:disagreement, 264)
+  expect bus.restarts() == 0
+}
+
+test "a first frame with the counter of the last is a repeat, and the next starts the run" {
+  var bus = healthy_bus()
+  bus.note_restart(at(20))
+  for channel in [Channel.a, :b] { expect give(edit bus, channel, 9, 21) == got(:late, 265) }
+  expect give(edit bus, :a, 10, 22) == got(:deliver, 522) and bus.restarts() == 1
 }

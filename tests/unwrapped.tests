@@ -1,10 +1,14 @@
 // Wrapping alone loses nothing. This gives the same traffic to both arbiters, with a short counter
 // for one and whole numbers for the other, and goes right up to the limits in README.md.
+// Nor does a restart that the arbiter is told of, where the whole numbers just carry on.
 import arbiter { Arbiter, Channel, Frame, Validity, WrappingArbiter }
 import random
 import ./model { clock }
 
 data Arrival { channel: Channel, frame: Int, time: Int }
+
+// From `frame` on, the transmitter counts up from `counter`.
+data Restart { frame: Int, counter: Int }
 
 // The valid and damaged copies so far.
 data Traffic {
@@ -13,37 +17,45 @@ data Traffic {
   quiet_time: Int,
   copies: List<Arrival> = [],
   first_copies: List<Arrival> = [],
-  // The frame that ended the latest silence, if there has been one.
+  // The first frame after the latest silence or restart, if there has been one.
   resumed_with: Int = 0,
+  restarts: List<Restart> = [],
+}
+
+fn Traffic.counter(self, frame: Int) -> Int {
+  restart = @restarts.last_where(it => it.frame <= frame) else return frame % @cycle
+  (restart.counter + frame - restart.frame) % @cycle
 }
 
 fn Traffic.newest(self) -> Int? { @first_copies.map(it => it.frame).max() }
 
-fn Traffic.is_silent(self, now: Int) -> Bool {
-  @first_copies.last() is some(last) and now - last.time > @quiet_time
+// Whether there has been a silence or a restart since the last new frame.
+fn Traffic.is_broken_off(self, now: Int) -> Bool {
+  (@first_copies.last() is some(last) and now - last.time > @quiet_time)
+    or (@restarts.last() is some(restart) and not @copies.any(it => it.frame == restart.frame))
 }
 
 fn Traffic.is_within_limits(self, next: Arrival) -> Bool {
   newest = @newest() else return true
   if @copies.last_where(it => it.channel == next.channel) is some(previous)
       and next.time - previous.time <= @quiet_time
-      and (next.frame - previous.frame) % @cycle == 0 {
+      and @counter(next.frame) == @counter(previous.frame) {
     return previous.frame == next.frame
   }
 
   if @first_copies.first_where(it => {
-    next.time - it.time <= @skew and (next.frame - it.frame) % @cycle == 0
+    next.time - it.time <= @skew and @counter(next.frame) == @counter(it.frame)
   }) is some(open) {
     return open.frame == next.frame
   }
 
-  if @is_silent(next.time) { return next.frame == newest + 1 }
+  if @is_broken_off(next.time) { return next.frame == newest + 1 }
   next.frame >= @resumed_with and -@cycle <= 2 * (next.frame - newest) < @cycle
 }
 
 fn Traffic.add(edit self, next: Arrival) {
   if not @copies.any(it => it.frame == next.frame) {
-    if @is_silent(next.time) { @resumed_with = next.frame }
+    if @is_broken_off(next.time) { @resumed_with = next.frame }
     @first_copies.push(next)
   }
 
@@ -52,9 +64,11 @@ fn Traffic.add(edit self, next: Arrival) {
 
 type Few = Int where 0 <= it <= 5
 
-test "inside the limits, a short counter changes no outcome or count" (skew: Few, seed: u32) {
+const cycles = [3, 4, 5, 15, 16, 256, 1 << 32]
+
+// Returns the traffic that was inside the limits.
+fn compare(skew: Few, cycle: Int, seed: u32, has_restarts: Bool) -> Traffic {
   var rng = random.new(seed)
-  cycle = each(3, 4, 5, 15, 16, 256, 1 << 32)
   quiet_time = skew + rng.below(8)
   var traffic = Traffic { skew, cycle, quiet_time }, now = 0
   var plain = Arbiter.new(skew * 1us)
@@ -64,6 +78,12 @@ test "inside the limits, a short counter changes no outcome or count" (skew: Few
   for _ in 0..300 {
     now += [0, 0, 0, 0, 0, 1, 1, 1, 2, rng.below(quiet_time + 3)][rng.below(10)]
     newest = traffic.newest() else start
+    if has_restarts and traffic.newest() is not none and rng.below(15) == 0 {
+      traffic.restarts.push(Restart { frame: newest + 1, counter: rng.below(cycle) })
+      wrapping.note_restart(clock(now))
+      plain.advance(clock(now))
+    }
+
     edge = cycle / 2 + rng.below(3) - 1
     earlier = rng.choice(traffic.copies.last_items(6))?.frame else newest
     frame = [
@@ -83,13 +103,25 @@ test "inside the limits, a short counter changes no outcome or count" (skew: Few
 
     payload = [u8(rng.below(2))]
     whole = Frame { sequence: u64(next.frame), payload }
-    wrapped = Frame { sequence: u64(next.frame % cycle), payload }
+    wrapped = Frame { sequence: u64(traffic.counter(next.frame)), payload }
     expect wrapping.receive(next.channel, wrapped, clock(now), _ => validity).outcome
       == plain.receive(next.channel, whole, clock(now), _ => validity)
     for channel in Channel.all { expect wrapping.counts(channel) == plain.counts(channel) }
     expect wrapping.skipped() == plain.skipped()
   }
 
+  traffic
+}
+
+test "inside the limits, a short counter changes no outcome or count" (skew: Few, seed: u32) {
+  traffic = compare(skew, each(cycles), seed, has_restarts: false)
+
   // The limits let real traffic through.
   expect traffic.first_copies.size >= 10
+}
+
+test "inside the limits, nor do restarts that the arbiter is told of" (skew: Few, seed: u32) {
+  traffic = compare(skew, each(cycles), seed, has_restarts: true)
+  expect traffic.first_copies.size >= 10
+  expect traffic.restarts.any(restart => traffic.copies.any(it => it.frame == restart.frame))
 }
