@@ -64,6 +64,18 @@ pub fn WrappingArbiter.receive(
   claim if fails { identical(self, old self) } else { @now == now }
   claim if succeeds and result.outcome is :deliver { check(frame) is :valid }
 
+  // Only a new number in the latest run changes what's skipped, so the jump to a new run doesn't.
+  claim if succeeds {
+    @skipped()
+      == (old self).skipped()
+        + if result.number is some(number)
+            and (old self).is_numbered_by_nearest(channel, frame.sequence, now) {
+              (old @numbers).change_in_skipped(number)
+            } else {
+              0
+            }
+  }
+
   counter = frame.sequence
   answer = check(frame)
   validity = if counter < u64(@cycle) { answer } else { Validity.unreadable }
@@ -159,6 +171,22 @@ pub fn WrappingArbiter.restarts(self) -> Int {
   @restart_count
 }
 
+// Whether a valid or damaged copy would fall through to the last of README.md's four rules.
+internal spec fn WrappingArbiter.is_numbered_by_nearest(
+  self,
+  channel: Channel,
+  counter: u64,
+  now: MonotonicTime,
+) -> Bool {
+  not (@last_copy.on(channel) is some(last)
+      and last.counter == counter
+      and now - last.time <= @quiet_time)
+    and not (@windows.open.get(counter) is some(window) and now - window.opened_at <= @skew)
+    and not @is_restart_due
+    and @last_opened_at is some(time)
+    and now - time <= @quiet_time
+}
+
 // These let proved.stet describe the arbiter's state, without being able to change it.
 
 internal spec fn WrappingArbiter.full_numbers(self) -> FullNumbers { @numbers }
@@ -172,6 +200,8 @@ internal spec fn WrappingArbiter.last_copy_on(self, channel: Channel) -> LastCop
 }
 
 internal spec fn WrappingArbiter.last_opening(self) -> MonotonicTime? { @last_opened_at }
+
+internal spec fn WrappingArbiter.awaits_restart(self) -> Bool { @is_restart_due }
 
 internal spec fn WrappingArbiter.open_windows(self) -> [MapEntry<u64, Window>] {
   @windows.open.entry_list()

@@ -3,10 +3,27 @@
 part of proved
 
 // This only stands apart from WrappingRecording to keep each proof short.
-pub type Numbering { recording: WrappingRecording }
-  // After a restart, every number is higher than all those before it. The one exception is a stuck
-  // channel's repeat, whose number is still that of its own run, and which is late.
+pub type Numbering {
+  recording: WrappingRecording,
+  // Whether the arbiter has been told of a restart at all, and since the last new frame.
+  was_ever_told: Bool = false,
+  is_told: ProofOnly<Bool> = proof_only(false),
+}
+  // After a restart, every number is higher than all those before it, unless it belongs to an
+  // earlier run. By the rules in `receive`, only a repeat or an open window can give it such a one.
   claim every before in @recording.log {
+    every after in @recording.log {
+      if before.restarts < after.restarts and after.is_numbered() and before.is_numbered() {
+        after.sequence > before.sequence or any earlier in @recording.log {
+          earlier.restarts < after.restarts and earlier.is_copy_of(after.sequence)
+        }
+      }
+    }
+  }
+
+  // If it's never told, no window outlasts its run. Then the one exception is a stuck channel's
+  // repeat, which is late.
+  claim @was_ever_told or every before in @recording.log {
     every after in @recording.log {
       if before.restarts < after.restarts and after.is_numbered() and before.is_numbered() {
         after.sequence > before.sequence
@@ -20,6 +37,7 @@ pub type Numbering { recording: WrappingRecording }
   }
 
   // The rest tie the arbiter's state to the log.
+  claim @recording.arbiter.awaits_restart() == @is_told and (@was_ever_told or not @is_told)
   claim every entry in @recording.log { entry.restarts <= @recording.arbiter.restarts() }
   claim @recording.arbiter.full_numbers().highest == highest_number(@recording.log)
   claim every entry in @recording.log {
@@ -33,14 +51,14 @@ pub type Numbering { recording: WrappingRecording }
     if entry.is_numbered() and entry.sequence < @recording.arbiter.full_numbers().lowest {
       any earlier in @recording.log {
         earlier.restarts < @recording.arbiter.restarts()
-          and earlier.channel == entry.channel
+          and (@was_ever_told or earlier.channel == entry.channel)
           and earlier.is_copy_of(entry.sequence)
       }
     }
   }
 
   claim every counter: u64 {
-    if @recording.arbiter.window(counter) is some(window) {
+    if not @was_ever_told and @recording.arbiter.window(counter) is some(window) {
       window.number >= @recording.arbiter.full_numbers().lowest
     }
   }
@@ -69,7 +87,7 @@ pub type Numbering { recording: WrappingRecording }
 
 pub fn Numbering.new(skew: Skew, cycle: Cycle, quiet_time: Duration) -> Numbering {
   require quiet_time >= skew
-  claim result.recording.arbiter.restarts() == 0
+  claim result.recording.arbiter.restarts() == 0 and not result.was_ever_told
 
   Numbering { recording: WrappingRecording.new(skew, cycle, quiet_time) }
 }
@@ -78,6 +96,18 @@ pub fn Numbering.advance(edit self, now: MonotonicTime) fails TimeWentBack {
   claim @recording.arbiter.restarts() == old @recording.arbiter.restarts()
 
   @recording.advance(now)
+}
+
+pub fn Numbering.note_restart(edit self, now: MonotonicTime) fails TimeWentBack {
+  claim fails == (now < old @recording.arbiter.now)
+
+  // The restart isn't counted until its run starts.
+  claim @recording.arbiter.restarts() == old @recording.arbiter.restarts()
+  claim @recording.arbiter.skipped() == old @recording.arbiter.skipped()
+
+  @recording.note_restart(now)
+  @was_ever_told = true
+  @is_told = proof_only(true)
 }
 
 pub fn Numbering.receive(
@@ -95,14 +125,14 @@ pub fn Numbering.receive(
   // A valid or damaged copy gets its number by the first of the four rules that fits.
   spec repeated = repeated_number(log, channel, frame.sequence, now, cycle, quiet_time)
   spec open = open_number(log, frame.sequence, now, cycle, skew)
-  spec is_quiet = has_been_quiet(log, now, quiet_time)
+  spec is_run_due = old @is_told or has_been_quiet(log, now, quiet_time)
   spec highest = highest_number(log)
   claim if succeeds and result.number is some(number) {
     if repeated is some(earlier) {
       number == earlier
     } else if open is some(earlier) {
       number == earlier
-    } else if is_quiet {
+    } else if is_run_due {
       highest + cycle <= number < highest + 2 * cycle
     } else {
       -cycle <= 2 * (number - highest) < cycle
@@ -110,16 +140,61 @@ pub fn Numbering.receive(
   }
 
   // Each run after the first is a restart, and nothing else is.
-  spec starts_run = repeated is none and is_quiet
+  spec starts_run = repeated is none and open is none and is_run_due
   claim if succeeds {
     @recording.arbiter.restarts()
       == old @recording.arbiter.restarts()
         + Int(result.number is not none and starts_run and highest > 0)
   }
 
+  // The jump to a new run skips nothing.
+  claim if succeeds and starts_run {
+    @recording.arbiter.skipped() == old @recording.arbiter.skipped()
+  }
+
+  // Once it's told, no frame is lost to the old run's numbers. A copy that's neither a repeat nor
+  // in an open window is above every frame before it, and is delivered if it's valid.
+  claim if succeeds
+      and old @is_told
+      and repeated is none
+      and open is none
+      and result.number is some(number) {
+    (every entry in log { not entry.is_numbered() or entry.sequence < number })
+      and result.outcome == if check.of(frame) is :valid { Outcome.deliver } else { Outcome.bad }
+  }
+
   proof open_number_is_kept(@recording, frame.sequence, now)
   proof quiet_is_kept(self, now)
-  @recording.receive(channel, frame, now, check)
+  spec before = @recording.arbiter
+  receipt = @recording.receive(channel, frame, now, check)
+  spec is_new = receipt.number is some(number) and not has_copy(log, number)
+  spec after = @recording.arbiter
+  spec did_start = receipt.number is not none and starts_run
+  prove if repeated is some(earlier) and receipt.number is some(number) { number == earlier }
+  prove if repeated is none and open is some(earlier) and receipt.number is some(number) {
+    number == earlier
+  }
+
+  prove if repeated is not none or open is not none { not is_new }
+  prove if did_start and receipt.number is some(number) {
+    highest + cycle <= number < highest + 2 * cycle
+  }
+
+  prove if did_start { is_new }
+  prove after.awaits_restart() == (before.awaits_restart() and not did_start)
+  prove after.restarts() == before.restarts() + Int(did_start and highest > 0)
+  prove if not did_start { after.full_numbers().lowest <= before.full_numbers().lowest }
+  prove every counter: u64 {
+    if after.window(counter) is some(window) and window.number != receipt.number {
+      before.window(counter) is some(earlier)
+        and earlier.number == window.number
+        and now - earlier.opened_at <= skew
+    }
+  }
+
+  @is_told = proof_only(@is_told and not is_new)
+
+  receipt
 }
 
 proof fn open_number_is_kept(recording: WrappingRecording, counter: u64, now: MonotonicTime) {

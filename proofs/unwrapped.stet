@@ -1,5 +1,6 @@
 // Wrapping alone loses nothing. Twins give the same traffic to both arbiters, with whole numbers
 // for one and a short counter for the other. Inside README.md's limits, they give the same answers.
+// The transmitter never restarts here, so the arbiter is never told that it has.
 
 part of proved
 
@@ -41,7 +42,7 @@ pub type Twins { plain: Arbiter, wrapping: WrappingArbiter, traffic: ProofOnly<T
 
   // The rest tie the two arbiters' states together.
   claim @wrapping.skew == @plain.skew and @wrapping.now == @plain.now
-  claim @wrapping.last_opening() == @traffic.last_new_at
+  claim @wrapping.last_opening() == @traffic.last_new_at and not @wrapping.awaits_restart()
   claim if @traffic.last_new_at is none {
     @traffic.resumed_with == 0 and every frame: u64 { not @plain.has_seen(frame) }
   } else {
@@ -154,6 +155,7 @@ pub fn Twins.receive(
     number == frame.sequence + @offset()
   }
 
+  prove not @wrapping.awaits_restart()
   prove (outcome is :late) == (receipt.outcome is :late)
   spec is_new = validity is not :unreadable and not before.plain.has_seen(frame.sequence)
   spec continues = before.traffic.last_new_at is some(time) and now - time <= @wrapping.quiet_time
@@ -166,6 +168,11 @@ pub fn Twins.receive(
   prove if is_new and not continues { @plain.skipped() == before.plain.skipped() }
   prove if is_new and not continues { @wrapping.skipped() == before.wrapping.skipped() }
   spec change = before.numbers().change_in_skipped(frame.sequence + before.offset())
+  prove if is_new and continues { receipt.number == frame.sequence + before.offset() }
+  prove if is_new and continues {
+    before.wrapping.is_numbered_by_nearest(channel, wrapped.sequence, now)
+  }
+
   prove if is_new and continues { @plain.skipped() == before.plain.skipped() + change }
   prove if is_new and continues { @wrapping.skipped() == before.wrapping.skipped() + change }
   (outcome, receipt.outcome)

@@ -71,6 +71,10 @@ pub fn WrappingRecording.advance(edit self, now: MonotonicTime) fails TimeWentBa
   @arbiter.advance(now)
 }
 
+pub fn WrappingRecording.note_restart(edit self, now: MonotonicTime) fails TimeWentBack {
+  @arbiter.note_restart(now)
+}
+
 pub fn WrappingRecording.receive(
   edit self,
   channel: Channel,
