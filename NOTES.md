@@ -1,7 +1,7 @@
 # Notes
 
 ## Open questions about the spec
-1. **Should a restarted transmitter's frame be able to join a window from before the restart?** I take the "next new frame" to be the next copy that isn't a repeat and has no open window, so telling the arbiter closes no window. The other channel's copy of the last old frame is then still matched with the first. But a new frame that comes within the skew of an old one with the same counter is taken for its copy, and is dropped or raises a false alarm. Closing the windows would stop that, but the old frame's second copy would then start the run and be delivered again, even with both channels healthy.
+1. **Should a restarted transmitter's frame be able to join a window from before the restart?** I take the "next new frame" to be the next copy that isn't a repeat and has no open window, so telling the arbiter closes no window. The other channel's copy of the last old frame is then still matched with the first. But a frame from after the restart that comes within the skew of an old one with the same counter is taken for its copy, and is dropped or raises a false alarm. Closing the windows would stop that, but the old frame's second copy would then start the run and be delivered again, even with both channels healthy.
 
 ## Rules that must always hold
 A frame is known by its number. That's its sequence number on an arbiter made from a skew alone, and its full number on one with a cycle.
@@ -24,4 +24,3 @@ A frame is known by its number. That's its sequence number on an arbiter made fr
 - The check is called once for each copy, even one that turns out to be late, has a counter that's out of range or is refused for its time.
 - A number that neither channel brought isn't counted as missing.
 - A full number belongs to the run in which it was first given. So a repeat keeps its old number after a restart, and so does a copy whose window is still open. Neither adds to the new run's skipped numbers.
-- A copy that joins a window from before a restart is judged as usual. So if it's its frame's first valid copy, it's delivered, even after the new run has started.

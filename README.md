@@ -66,7 +66,7 @@ A frame's *window* opens when its first valid or damaged copy arrives, and lasts
 **Cost.** A copy of a 64-byte frame takes about 0.1 µs. If the numbers are scattered at random, that rises to about 2 µs after ten million frames. The arbiter keeps one payload for each open window, and 16 to 32 bytes for each gap in the numbers that it has seen. So consecutive numbers take constant memory, but gaps add up for as long as it lives.
 
 ## Counters that wrap
-A `WrappingArbiter` is for frames whose `sequence` is a counter from 0 to one less than a *cycle*. It gives each copy a *full number*, which doesn't wrap, and the rules above for windows, outcomes and counts apply to that. When no window has opened for longer than a *quiet time*, it takes the transmitter to have restarted, and begins a new *run* of higher numbers.
+A `WrappingArbiter` is for frames whose `sequence` is a counter from 0 to one less than a *cycle*. It gives each copy a *full number*, which doesn't wrap, and the rules above for windows, outcomes and counts apply to that. When no window has opened for longer than a *quiet time*, it takes the transmitter to have restarted, and begins a new *run* of higher numbers. If you know of a restart, you can [tell it](#telling-it-of-a-restart), and it won't wait.
 
 ```stet
 import bus/arbiter { Channel, Frame, Validity, WrappingArbiter }
@@ -107,6 +107,7 @@ fn main() {
 |-|-|
 | `WrappingArbiter.new(skew, cycle, quiet_time)` | The cycle is any whole number from 3 to 2^32, and the quiet time is at least the skew. |
 | `receive(channel, frame, now, check)` | Returns a `Receipt`, with the copy's `outcome` and its full `number`. That's an `i128`, or none for an unreadable copy. |
+| `note_restart(now)` | Tells it that the transmitter has restarted, so the next new frame starts a run. It advances to `now` too, and fails as `advance` does. |
 | `advance(now)`, `counts(channel)` | As above. The counts carry on across runs. |
 | `skipped()` | Counts within each run, and adds them up. The jump between runs adds none. |
 | `restarts()` | Counts the runs after the first. |
@@ -114,11 +115,11 @@ fn main() {
 Your check sees the frame as it came. A copy whose counter is out of range is unreadable, whatever the check says. Unreadable and refused copies play no part in the numbering, and any other gets its full number by the first rule that fits:
 1. **A repeat.** Its channel's previous copy had the same counter, no more than the quiet time ago. It gets that copy's number, even one from an earlier run, so a stuck driver can't pass for new traffic.
 2. **An open window.** A frame with that counter has an open window. It gets that frame's number.
-3. **A new run.** No window has ever opened, or more than the quiet time has passed since one last did. It gets the lowest number with its counter as the remainder that's at least a cycle above the highest so far (0 at first).
+3. **A new run.** No window has ever opened, or since one last did, more than the quiet time has passed or you've called `note_restart`. It gets the lowest number with its counter as the remainder that's at least a cycle above the highest so far (0 at first).
 4. **The nearest.** It gets the number with that remainder that's nearest to the highest so far, or the lower of two that tie.
 
 ### Limits
-A short counter can't settle everything. If the transmitter counts in ones, and each valid or damaged copy keeps to the first six limits here, every outcome and count is what an `Arbiter` gives for the same frames numbered without wrapping. A stuck channel's repeats of one frame are always inside them, if each comes within the quiet time of the last. Outside them, no full number is delivered twice, but one frame can be delivered under two numbers, or be lost.
+A short counter can't settle everything. If the transmitter counts in ones and doesn't restart, and each valid or damaged copy keeps to the first six limits here, every outcome and count is what an `Arbiter` gives for the same frames numbered without wrapping. A stuck channel's repeats of one frame are always inside them, if each comes within the quiet time of the last. Outside them, no full number is delivered twice, but one frame can be delivered under two numbers, or be lost.
 
 | The limit | Past it |
 |-|-|
@@ -128,17 +129,56 @@ A short counter can't settle everything. If the transmitter counts in ones, and 
 | A channel's next copy, within the quiet time, isn't a whole number of cycles from its last. | It's taken for a repeat, and only the other channel can deliver that frame. |
 | Once no new frame has come for longer than the quiet time, no copy of a frame from before that silence follows. | A channel that lags by more than the quiet time can start a run, or join one, and its frames are delivered again. A stuck driver that sends less often than that is such a channel. |
 | The first copy after such a silence is of the next frame. | The frames that were lost in the silence aren't counted as skipped. |
-| A transmitter that restarts is first silent for longer than the quiet time. | A restart with no pause isn't noticed. If the counter lands behind the newest frame, the numbers that it reuses are late, until it catches up or no window has opened for the quiet time. If it lands ahead, the jump is counted as skipped. |
+| A transmitter that restarts is first silent for longer than the quiet time, unless you tell the arbiter. | A restart with no pause isn't noticed. If the counter lands behind the newest frame, the numbers that it reuses are late, until it catches up or no window has opened for the quiet time. If it lands ahead, the jump is counted as skipped. |
 
 ### Choosing the quiet time
 - Make it longer than a channel can ever lag, and than a stuck driver takes to repeat itself.
-- Make it shorter than the transmitter's quickest restart, from the last copy before it to the first after.
+- Make it shorter than the transmitter's quickest restart, from the last copy before it to the first after. Leave out the restarts that you tell the arbiter of.
 - Make it shorter than half a cycle takes at the fastest rate. Then an outage of both channels that's too long for the counter starts a new run, and the frames after it are delivered.
 - If you can, make it longer than the ordinary pause between frames. A longer pause loses no frame, but `restarts()` counts it.
 
-If no time fits the first three, you need a longer counter, or a transmitter that waits before it starts.
+If no time fits the first three, you need a longer counter, a transmitter that waits before it starts, or a way to know of each restart.
 
 **Cost.** A copy takes about 0.1 µs. The arbiter keeps one payload for each open window, and 32 to 64 bytes for each gap within half a cycle of the highest number. It forgets older gaps and earlier runs. So with a 16-bit counter the gaps take at most about 1 MB. With a 32-bit one, half a cycle is two billion frames, and ten million gaps in that stretch take 300 to 500 MB. Numbers scattered over such a cycle take about 2 µs each.
+
+### Telling it of a restart
+Call `note_restart` when you know that the transmitter has restarted, as from a reset line or because you ordered it. **Make the call after the last old frame has arrived, and before the restarted transmitter's first.** So if you order a restart, wait until the transmitter has stopped and what it sent has come through. If your drivers queue copies, merge the call in among them by its time.
+
+```stet
+import bus/arbiter { Channel, Frame, WrappingArbiter }
+
+fn on_copy(edit bus: WrappingArbiter, channel: Channel, counter: u64, now: MonotonicTime) {
+  // A real check needs a checksum that covers the counter too.
+  receipt = bus.receive(channel, Frame { sequence: counter, payload: "open" }, now, _ => :valid)
+  if receipt.number is some(number) { Console.print("{receipt.outcome.name} {number}") }
+}
+
+fn main() {
+  var bus = WrappingArbiter.new(2ms, cycle: 256, quiet_time: 100ms)
+  start = Clock.monotonic()
+  on_copy(edit bus, :a, 9, start)            // deliver 265
+
+  // The reset line fires, while the last frame's second copy is still on its way.
+  bus.note_restart(start + 1ms)
+  on_copy(edit bus, :b, 9, start + 2ms)      // duplicate 265
+  on_copy(edit bus, :a, 0, start + 3ms)      // deliver 768
+  Console.print("{bus.restarts()} restart")  // 1 restart
+}
+```
+
+The run starts with the next *new frame*, which is a valid or damaged copy that isn't a repeat and has no open window. The arbiter waits for that however long it takes, and the call can't be taken back. `restarts()` counts the restart when its run starts, and only once, however often you called before then. The first run is never a restart.
+
+Windows that are open stay open, and their frames keep their old numbers. So an old frame whose first copy was damaged can still be delivered after the new run has started, with a lower number.
+
+The limits above still apply, with the call in the place of a silence. Inside those and these, a restart costs no frame, and none is delivered twice.
+
+| The limit | Past it |
+|-|-|
+| No old frame's first copy comes after the call. | That frame starts the run, and the real restart goes unnoticed. |
+| The call comes before the restarted transmitter's first frame. | The frames before it are judged as for a restart that isn't noticed. If the quiet time has started their run already, or nothing restarted, the call starts another, and `restarts()` counts it. |
+| After the call, an old frame's copy comes inside its window, or is a repeat. So a channel may lag by the skew here, and not by the quiet time. | It starts the new run, or joins it, and its frame is delivered again. Real frames can then look out of date, and the one with that number is late or raises a false alarm. |
+| No frame from after the restart has the counter of an old one whose window is open. A restart that takes longer than the skew rules that out. | It's taken for the old frame's copy, so it's dropped or raises a false alarm. |
+| A channel's first copy after the restart doesn't have the counter of its last, within the quiet time. | It's taken for a repeat. If that happens on both channels, the frame is lost, and the next one starts the run. |
 
 ## What's proved
 For an `Arbiter`, these hold for any series of copies and waits, with payloads of any size, and any check. proved.stet runs the real arbiter beside a log of its calls, and states the rules in terms of that log.
@@ -153,15 +193,16 @@ For an `Arbiter`, these hold for any series of copies and waits, with payloads o
 - A call fails only if its time goes back, and then nothing changes. The rules above leave out a copy that was refused in that way.
 - The package's own loops end. The calls in the table can't panic, short of a negative skew, a count passing 2^63, memory running out or your check panicking. For `receive`, that's proved of any arbiter with fewer than 2^48 − 1 gaps, which would take four petabytes.
 
-For a `WrappingArbiter`, these hold for any traffic, inside the limits or not (proofs/wrapping.stet and proofs/numbering.stet).
+For a `WrappingArbiter`, these hold for any traffic, inside the limits or not, and whenever it's told of a restart (proofs/wrapping.stet and proofs/numbering.stet).
 - Each valid or damaged copy gets its full number by the four rules, and `restarts()` counts the runs after the first.
 - No full number is delivered twice, and every delivered copy passed the check and had its counter in range.
-- After a restart, every full number is higher than all those before it. The exception is a stuck channel's repeat, which keeps its own run's number and is late.
+- Once it's told of a restart, the next new frame has a higher full number than every frame before it, and is delivered if it's valid. Neither the call nor the jump to a new run adds to `skipped()`.
+- After a restart, every full number is higher than all those before it. The exceptions are a repeat and a copy whose window is still open, which keep their own run's number. If the arbiter is never told, the only one is a stuck channel's repeat, and it's late.
 - The rules above for delivery, lateness, the alarm and the `bad` and `late` counts hold by full number.
 - It keeps no window that has closed, and at most one gap more than half the cycle.
 - A call fails only if its time goes back, and then nothing changes. Its loops end, and its calls can't panic, short of a refused setting, a count passing 2^63, memory running out or your check panicking.
 
-Inside the limits, each outcome, each channel's counts and `skipped()` are proved to be those of an `Arbiter` that's given the same frames without wrapping, and the same answers from the check (proofs/unwrapped.stet). Outside them, its `missing` counts and `skipped()` are only tested.
+Inside the limits, and if it's never told of a restart, each outcome, each channel's counts and `skipped()` are proved to be those of an `Arbiter` that's given the same frames without wrapping, and the same answers from the check (proofs/unwrapped.stet). Otherwise, its `missing` counts and `skipped()` are only tested.
 
 **Where the proofs stop.** They take your check's answers and your timestamps as true. A garbled number that the check calls `:valid` or `:damaged` opens that number's window, and can cost the real frame. One timestamp far in the future, even on an unreadable copy, gets both channels' copies refused until that time. Stet proves a function only for the closures that it's passed, so the proofs pass a check that looks its answer up in a table, by sequence number and payload, and they hold for every table. That stands for any check whose answer depends on the frame alone. A check that reads something else too, as the demo's does, is covered as long as it's called once for each copy, which is only tested.
 
@@ -169,9 +210,10 @@ Inside the limits, each outcome, each channel's counts and `skipped()` are prove
 
 **Only tested.**
 - Those panics, the amount in a `TimeWentBack`, and that the check is called exactly once for each copy.
+- That inside their limits, restarts that the arbiter is told of leave each outcome and count as an `Arbiter` gives them, for frames whose numbers carry on (tests/unwrapped.tests).
 - That the compiler refuses to copy an arbiter, to change its fields from outside, or to pass it a check that edits a variable (test/misuse.sh).
 - That `receive`, `counts` and `skipped` keep their pace as the gaps add up, with numbers in several orders (test/pace.stet, test/wrapping_load.stet).
-- That the examples on this page print what their comments say (test/readme.sh), and what happens past each limit (tests/wrapping.tests).
+- That the examples on this page print what their comments say (test/readme.sh), and what happens past each limit (tests/wrapping.tests, tests/note_restart.tests).
 - The demo's outcomes, with its wire format, and that its CRC refuses what a stuck cable sends.
 
 The outcomes, the counts and `skipped()` are also compared with a model that remembers every copy (tests/model.tests, tests/wrapping_model.tests), and totals are checked over millions of frames (test/load.stet, test/wrapping_load.stet). The costs above were measured by hand.

@@ -192,8 +192,8 @@ pub fn Numbering.receive(
     }
   }
 
+  // The wait ends with the first number that the log didn't have.
   @is_told = proof_only(@is_told and not is_new)
-
   receipt
 }
 
