@@ -182,7 +182,7 @@ The limits above still apply, with the call in the place of a silence. Inside th
 
 ## What's proved
 For an `Arbiter`, these hold for any series of copies and waits, with payloads of any size, and any check. proved.stet runs the real arbiter beside a log of its calls, and states the rules in terms of that log.
-- No sequence number is delivered twice, and every delivered copy passed the check, as a whole.
+- No sequence number is delivered twice, and every delivered copy passed the check.
 - A frame's first valid copy is delivered at once, unless it's late. Unreadable copies never cost a frame, whatever numbers they carry.
 - A valid or damaged copy is late exactly when it comes after its window has closed, and then it isn't delivered.
 - The alarm is raised exactly when a copy first shows that the two channels brought valid copies with different payloads inside the window.
@@ -190,21 +190,24 @@ For an `Arbiter`, these hold for any series of copies and waits, with payloads o
 - Its `late` count is the number of its copies that were late.
 - Its `missing` count is the number of frames whose windows have closed with no valid or damaged copy from it. So it stays at 0 for a channel that brings every frame in time, and rises for a dead one.
 - `skipped()` is the count of numbers that no valid or damaged copy has carried, between the lowest and the highest that one has.
-- A call fails only if its time goes back, and then nothing changes. The rules above leave out a copy that was refused in that way.
+- A call fails only if its time goes back, and then nothing changes. A copy that's refused in that way is neither delivered nor counted.
 - The package's own loops end. The calls in the table can't panic, short of a negative skew, a count passing 2^63, memory running out or your check panicking. For `receive`, that's proved of any arbiter with fewer than 2^48 − 1 gaps, which would take four petabytes.
 
-For a `WrappingArbiter`, these hold for any traffic, inside the limits or not, and whenever it's told of a restart (proofs/wrapping.stet and proofs/numbering.stet).
+For a `WrappingArbiter`, these hold for any traffic, inside the limits or not, and whether or not it's told of restarts (proofs/wrapping.stet and proofs/numbering.stet). They're about the numbers that it gives, which can differ from what the transmitter did. Outside the limits, one frame can be delivered under two numbers or be lost, a newer frame can get a lower number, and a restart can go unnoticed.
 - Each valid or damaged copy gets its full number by the four rules, and `restarts()` counts the runs after the first.
 - No full number is delivered twice, and every delivered copy passed the check and had its counter in range.
-- Once it's told of a restart, the next new frame has a higher full number than every frame before it, and is delivered if it's valid. Neither the call nor the jump to a new run adds to `skipped()`.
-- After a restart, every full number is higher than all those before it. The exceptions are a repeat and a copy whose window is still open, which keep their own run's number. If the arbiter is never told, the only one is a stuck channel's repeat, and it's late.
+- Once it's told of a restart, the next valid or damaged copy that isn't a repeat and has no open window starts a run, even if it's really an old frame's. It gets a higher full number than any before it, and is delivered if it's valid.
+- Neither `note_restart` nor the jump to a new run adds to `skipped()`.
+- Once a new run has started, each copy gets a higher full number than any in the earlier runs. The exceptions are a repeat and a copy whose window is still open, which keep their old numbers. If the arbiter is never told of a restart, only a repeat does that, and it's late.
 - The rules above for delivery, lateness, the alarm and the `bad` and `late` counts hold by full number.
-- It keeps no window that has closed, and at most one gap more than half the cycle.
+- It keeps no window that has closed, and the number of gaps that it remembers is at most half the cycle, plus one.
 - A call fails only if its time goes back, and then nothing changes. Its loops end, and its calls can't panic, short of a refused setting, a count passing 2^63, memory running out or your check panicking.
 
-Inside the limits, and if it's never told of a restart, each outcome, each channel's counts and `skipped()` are proved to be those of an `Arbiter` that's given the same frames without wrapping, and the same answers from the check (proofs/unwrapped.stet). Otherwise, its `missing` counts and `skipped()` are only tested.
+Wrapping alone is proved to lose nothing: each outcome, each channel's counts and `skipped()` are what an `Arbiter` gives for the same frames numbered without wrapping (proofs/unwrapped.stet). That's for traffic inside the first six limits, from a transmitter that counts in ones and **never restarts**, with no call of `note_restart`. That a restart inside the limits loses no frame and repeats none is only tested, whether the arbiter is told of it or notices the silence. Outside that proof, a `WrappingArbiter`'s `missing` counts and `skipped()` are only tested too.
 
-**Where the proofs stop.** They take your check's answers and your timestamps as true. A garbled number that the check calls `:valid` or `:damaged` opens that number's window, and can cost the real frame. One timestamp far in the future, even on an unreadable copy, gets both channels' copies refused until that time. Stet proves a function only for the closures that it's passed, so the proofs pass a check that looks its answer up in a table, by sequence number and payload, and they hold for every table. That stands for any check whose answer depends on the frame alone. A check that reads something else too, as the demo's does, is covered as long as it's called once for each copy, which is only tested.
+**Where the proofs stop.** They take your check's answers and your timestamps as true. A garbled number that the check calls `:valid` or `:damaged` opens that number's window, and can cost the real frame. On a `WrappingArbiter`, it can also make up to half a cycle of real frames look out of date. One timestamp far in the future, even on an unreadable copy, gets both channels' copies refused until that time.
+
+The proofs cover any check whose answer depends only on the frame's number and payload. A check that reads something else too, as the demo's does, is covered as long as the arbiter calls it once for each copy, which is only tested.
 
 **Checked at run time.** Either `new` panics if the skew is negative, and `WrappingArbiter.new` if the cycle is out of range or the quiet time is less than the skew.
 
