@@ -1,10 +1,15 @@
 // README.md's limits on timing are what a user can know beforehand: when the transmitter sends, and
 // how far a copy can lag. This holds them to their promise. Times are in milliseconds.
 import arbiter { Channel, Validity, WrappingArbiter }
+import random
 import ./wrapping { give }
 
 // `half_cycle_time` is the least that the transmitter takes to send half a cycle.
 data Setup { skew: Int, cycle: Int, half_cycle_time: Int, quiet_time: Int, lag: Int }
+
+fn Setup.new_arbiter(self) -> WrappingArbiter {
+  WrappingArbiter.new(@skew * 1ms, @cycle, @quiet_time * 1ms)
+}
 
 // These are the limits, as README.md words them. Keep the two alike.
 
@@ -18,8 +23,7 @@ data Arrival { frame: Int, counter: Int, channel: Channel, time: Int, validity: 
 // Returns how many frames are the newest so far when they first arrive, and yet are ignored by a
 // controller that acts on rising numbers.
 fn count_ignored(setup: Setup, arrivals: [Arrival]) -> Int {
-  var bus = WrappingArbiter.new(setup.skew * 1ms, setup.cycle, setup.quiet_time * 1ms)
-  var newest_frame = -1, newest_number: i128 = 0, ignored = 0
+  var bus = setup.new_arbiter(), newest_frame = -1, newest_number: i128 = 0, ignored = 0
   for it in arrivals.sorted_by(it => it.time) {
     receipt = give(edit bus, it.channel, it.counter, it.time, it.validity)
     number = receipt.number else continue
@@ -75,4 +79,122 @@ test "the limits allow just the quiet times that get through any outage after b 
   }
 
   expect (worst == 0) == setup.is_allowed()
+}
+
+// The rest draws whole buses that go right up to the limits, and loses their copies at random.
+
+data Sent { counter: Int, time: Int }
+
+fn draw_setup(edit rng: random.Rng, cycle: Int) -> Setup {
+  loop {
+    skew = rng.below(4)
+    setup = Setup {
+      skew,
+      cycle,
+      half_cycle_time: rng.below(16),
+      quiet_time: skew + rng.below(8),
+      lag: rng.below(6),
+    }
+
+    if setup.is_allowed() { return setup }
+  }
+}
+
+// The transmitter counts in ones, with bursts and pauses, and restarts from any counter.
+fn draw_frames(edit rng: random.Rng, setup: Setup) -> List<Sent> {
+  half_cycle = setup.cycle.ceil_div(2)
+  var frames: List<Sent> = [Sent { counter: rng.below(setup.cycle), time: 0 }], run_size = 1
+  for frame in 1..300 {
+    var next = frames[frame - 1]
+    if rng.below(20) == 0 {
+      var silence = 0
+      while not setup.allows_untold_restart(silence) { silence += 1 }
+      next = Sent { counter: rng.below(setup.cycle), time: next.time + silence }
+      run_size = 0
+    } else {
+      next.counter = (next.counter + 1) % setup.cycle
+      next.time += [0, 0, 0, 1, 1, rng.below(setup.quiet_time + 3)][rng.below(6)]
+    }
+
+    if run_size >= half_cycle {
+      next.time = max(next.time, frames[frame - half_cycle].time + setup.half_cycle_time)
+    }
+
+    frames.push(next)
+    run_size += 1
+  }
+
+  frames
+}
+
+// Returns the copies in the order that they arrive. Each channel has outages, and in between it
+// loses, spoils, repeats and reorders copies.
+fn draw_arrivals(edit rng: random.Rng, setup: Setup, frames: [Sent]) -> List<Arrival> {
+  var arrivals = List<Arrival>()
+  for channel in Channel.all {
+    var is_down = false
+    for frame, sent in frames {
+      if rng.below(setup.cycle) == 0 { is_down = not is_down }
+      if is_down { continue }
+      for _ in 0..[0, 1, 1, 1, 1, 2][rng.below(6)] {
+        arrivals.push(Arrival {
+          frame,
+          counter: sent.counter,
+          channel,
+          time: sent.time + [0, setup.lag, rng.below(setup.lag + 1)][rng.below(3)],
+          validity: [Validity.valid, :valid, :valid, :damaged, :unreadable][rng.below(5)],
+        })
+      }
+    }
+  }
+
+  rng.shuffle(edit arrivals)
+  arrivals.sorted_by(it => it.time)
+}
+
+// From some point on, b's driver only repeats its last copy, as slowly as the limits allow.
+fn stick_b(edit rng: random.Rng, setup: Setup, edit arrivals: List<Arrival>) {
+  end = arrivals.last()?.time else return
+  rest = arrivals.split_off(rng.below(arrivals.size))
+  stuck = copy arrivals.last_where(it => it.channel == :b and it.validity != :unreadable)
+  arrivals.extend(rest.filter(it => it.channel == :a))
+  var repeat = stuck else return
+  while repeat.time < end {
+    repeat.time += setup.quiet_time
+    arrivals.push(repeat)
+  }
+
+  arrivals.sort_by(it => it.time)
+}
+
+data Fate { number: i128, first_arrived: Int, is_delivered: Bool = false }
+
+// Each frame with a valid copy inside its window is delivered once, and a later frame has a higher
+// full number.
+fn expect_promise_kept(setup: Setup, arrivals: [Arrival]) {
+  var bus = setup.new_arbiter(), fates = Map<Int, Fate>()
+  for it in arrivals {
+    receipt = give(edit bus, it.channel, it.counter, it.time, it.validity)
+    if it.validity == :unreadable { continue }
+
+    number = receipt.number else panic("a readable copy has a number")
+    edit fate = fates.get_or_insert(it.frame, Fate { number, first_arrived: it.time })
+    is_due =
+      it.validity == :valid and it.time - fate.first_arrived <= setup.skew and not fate.is_delivered
+    expect number == fate.number and (receipt.outcome == :deliver) == is_due
+    if is_due { fate.is_delivered = true }
+  }
+
+  numbers = fates.keys().sorted().map(frame => fates[frame].number)
+  for i in 1..numbers.size { expect numbers[i - 1] < numbers[i] }
+  expect fates.any((_, fate) => fate.is_delivered)
+}
+
+test "inside the limits, each frame is delivered once and numbered in order" (seed: u32) {
+  var rng = random.new(seed)
+  setup = draw_setup(edit rng, cycle: each(3, 4, 5, 8, 15, 16))
+  frames = draw_frames(edit rng, setup)
+  var arrivals = draw_arrivals(edit rng, setup, frames)
+  if rng.below(4) == 0 { stick_b(edit rng, setup, edit arrivals) }
+  expect_promise_kept(setup, arrivals)
 }
