@@ -12,10 +12,11 @@ A frame is known by its number. That's its sequence number on an arbiter made fr
 5. A copy that arrives after its window has closed is counted as late, and is never delivered.
 6. Each missing or bad copy is counted, and only against the channel that it belongs to.
 7. Every full number in a run is higher than all those of earlier runs.
-8. Wrapping alone loses nothing. If the transmitter counts in ones, and the traffic is inside README.md's limits, each outcome and count is what an arbiter made from a skew alone gives for the same frames numbered without wrapping.
+8. Wrapping alone loses nothing. If the transmitter counts in ones, and the traffic meets README.md's six conditions, each outcome and count is what an arbiter made from a skew alone gives for the same frames numbered without wrapping.
 9. The memory of an arbiter with a cycle may depend on the cycle and the open windows, but doesn't keep growing with gaps or restarts.
 10. Once the arbiter is told of a restart, the next new frame starts a run, and has a higher full number than every frame before it.
 11. An arbiter that's never told of a restart starts a run only at its first frame, or after the quiet time.
+12. Inside README.md's limits and advice, each frame with a valid copy inside its window is delivered once, and a later frame has a higher full number, through outages and restarts, whichever copies are lost.
 
 ## Other rules
 - A copy is missing if its frame's window closes with no valid or damaged copy from that channel. So a copy that's unreadable or late is counted as missing too, unless the channel brought another in time.

@@ -91,8 +91,9 @@ fn Controller.on_copy(edit self, channel: Channel, frame: Frame, now: MonotonicT
 }
 
 fn main() {
-  // An 8-bit counter at a frame each millisecond takes 128 ms for half a cycle. A channel can lag
-  // by 10 ms, and a restart takes at least 300 ms. So a quiet time of 100 ms fits.
+  // An 8-bit counter at a frame each millisecond takes 128 ms for half a cycle, and a restart is
+  // silent for at least 300 ms. A quiet time of 100 ms is longer than the lag of 10 ms, and the two
+  // together are shorter than either of those.
   var door = Controller { bus: WrappingArbiter.new(2ms, cycle: 256, quiet_time: 100ms) }
   start = Clock.monotonic()
   door.on_copy(:a, Frame { sequence: 254, payload: "open" }, start)        // frame 510: open
@@ -119,25 +120,41 @@ Your check sees the frame as it came. A copy whose counter is out of range is un
 4. **The nearest.** It gets the number with that remainder that's nearest to the highest so far, or the lower of two that tie.
 
 ### Limits
-A short counter can't settle everything. If the transmitter counts in ones and doesn't restart, and each valid or damaged copy keeps to the first six limits here, every outcome and count is what an `Arbiter` gives for the same frames numbered without wrapping. A stuck channel's repeats of one frame are always inside them, if each comes within the quiet time of the last. Outside them, no full number is delivered twice, but one frame can be delivered under two numbers, or be lost.
+A short counter can't settle everything. **Past these limits, up to half a cycle of commands can be ignored, with no alarm,** because they're late or look out of date. No full number is delivered twice even then, but one frame can be delivered under two numbers.
+
+The *lag* is the longest that a copy takes to arrive, beyond the quickest, on either channel. It includes any time that a driver holds the copy. A *silence* is measured at the transmitter, from one frame that it sends to the next.
 
 | The limit | Past it |
+|-|-|
+| The quiet time is longer than the lag. | A slow copy can start a run, or join one. Its stale frame is delivered again, and real frames can then look out of date. |
+| The quiet time and the lag together are shorter than half a cycle takes, at the fastest rate. | After an outage of both channels, good frames can pass for old, and are late or look out of date. |
+| The quiet time and the lag together are shorter than the silence of any restart that the arbiter isn't told of. | The restart can go unnoticed. If the counter lands behind the newest frame, the new frames are late or look out of date, until it catches up or no window has opened for the quiet time. If it lands ahead, the jump is counted as skipped. |
+
+Inside them, if the transmitter counts in ones, each frame with a valid copy inside its window is delivered once, and a later frame has a higher full number. That holds through outages and restarts, whichever copies are lost. But if the lag is longer than the skew, a `:damaged` copy can open a window that the valid one misses.
+
+A stuck driver's repeats of its last copy don't count toward the lag, if each comes within the quiet time of the one before. If it recovers with the very counter that it was stuck on, only the other channel can deliver that frame.
+
+### Choosing the quiet time
+- Make it longer than the lag, and than a stuck driver takes to repeat itself.
+- Keep it shorter than half a cycle takes, less the lag. Then an outage of both channels that's too long for the counter starts a new run, and the frames after it are delivered.
+- Keep it shorter than the silence of the transmitter's quickest restart, less the lag. Leave out the restarts that you tell the arbiter of.
+- If you can, make it longer than the ordinary silence between frames, plus the lag. A longer silence loses no frame, but `restarts()` can count it.
+
+Say that the cycle is 256, with a frame each millisecond, so half a cycle takes 128 ms. With a lag of 40 ms, the quiet time has to be longer than 40 ms and shorter than 88 ms. If you choose 87 ms, a restart has to be silent for longer than 127 ms.
+
+If no time fits the first three, you need a shorter lag, a longer counter, a transmitter that waits before it starts, or a way to know of each restart.
+
+### When the counts are exact too
+If the transmitter counts in ones and doesn't restart, and each valid or damaged copy meets these six conditions, every outcome and count is what an `Arbiter` gives for the same frames numbered without wrapping. Keeping to the limits above takes care of the first five, except that a stuck driver can break the fourth as it recovers. Its repeats meet them all, if each comes within the quiet time of the last.
+
+| The condition | Without it |
 |-|-|
 | A copy is at most half a cycle behind the newest frame so far, unless its window is still open. | A channel that lags further passes for new traffic. Its stale frame is delivered as the newest, and the real frame with that number is late or raises a false alarm. |
 | A copy is less than half a cycle ahead of the newest frame. | If both channels lose about half a cycle of frames within the quiet time, the next ones pass for old, and are late or look out of date. |
 | The cycle doesn't go round within the skew: no copy has the counter of another frame whose window is open. | It's taken for that frame's copy, so it's dropped or raises a false alarm. |
 | A channel's next copy, within the quiet time, isn't a whole number of cycles from its last. | It's taken for a repeat, and only the other channel can deliver that frame. |
-| Once no new frame has come for longer than the quiet time, no copy of a frame from before that silence follows. | A channel that lags by more than the quiet time can start a run, or join one, and its frames are delivered again. A stuck driver that sends less often than that is such a channel. |
-| The first copy after such a silence is of the next frame. | The frames that were lost in the silence aren't counted as skipped. |
-| A transmitter that restarts is first silent for longer than the quiet time, unless you tell the arbiter. | A restart with no pause isn't noticed. If the counter lands behind the newest frame, the numbers that it reuses are late, until it catches up or no window has opened for the quiet time. If it lands ahead, the jump is counted as skipped. |
-
-### Choosing the quiet time
-- Make it longer than a channel can ever lag, and than a stuck driver takes to repeat itself.
-- Make it shorter than the transmitter's quickest restart, from the last copy before it to the first after. Leave out the restarts that you tell the arbiter of.
-- Make it shorter than half a cycle takes at the fastest rate. Then an outage of both channels that's too long for the counter starts a new run, and the frames after it are delivered.
-- If you can, make it longer than the ordinary pause between frames. A longer pause loses no frame, but `restarts()` counts it.
-
-If no time fits the first three, you need a longer counter, a transmitter that waits before it starts, or a way to know of each restart.
+| Once no new frame has come for longer than the quiet time, no copy of a frame from before that lull follows. | A channel that lags by more than the quiet time can start a run, or join one, and its frames are delivered again. A stuck driver that sends less often than that is such a channel. |
+| The first copy after such a lull is of the next frame. | The frames that were lost in the lull aren't counted as skipped. |
 
 **Cost.** A copy takes about 0.1 µs. The arbiter keeps one payload for each open window, and 32 to 64 bytes for each gap within half a cycle of the highest number. It forgets older gaps and earlier runs. So with a 16-bit counter the gaps take at most about 1 MB. With a 32-bit one, half a cycle is two billion frames, and ten million gaps in that stretch take 300 to 500 MB. Numbers scattered over such a cycle take about 2 µs each.
 
@@ -203,7 +220,7 @@ For a `WrappingArbiter`, these hold for any traffic, inside the limits or not, a
 - It keeps no window that has closed, and the number of gaps that it remembers is at most half the cycle, plus one.
 - A call fails only if its time goes back, and then nothing changes. Its loops end, and its calls can't panic, short of a refused setting, a count passing 2^63, memory running out or your check panicking.
 
-Wrapping alone is proved to lose nothing: each outcome, each channel's counts and `skipped()` are what an `Arbiter` gives for the same frames numbered without wrapping (proofs/unwrapped.stet). That's for traffic inside the first six limits, from a transmitter that counts in ones and **never restarts**, with no call of `note_restart`. That a restart inside the limits loses no frame and repeats none is only tested, whether the arbiter is told of it or notices the silence. Outside that proof, a `WrappingArbiter`'s `missing` counts and `skipped()` are only tested too.
+Wrapping alone is proved to lose nothing: each outcome, each channel's counts and `skipped()` are what an `Arbiter` gives for the same frames numbered without wrapping (proofs/unwrapped.stet). That's for traffic that meets the six conditions, from a transmitter that counts in ones and **never restarts**, with no call of `note_restart`. The promise under [Limits](#limits), that each frame is delivered once and a later one has a higher number through outages and restarts, is only tested, whether the arbiter is told of a restart or notices the silence (tests/timing.tests). So are the limits themselves, since no proof speaks of the lag or the transmitter's times. Outside that proof, a `WrappingArbiter`'s `missing` counts and `skipped()` are only tested too.
 
 **Where the proofs stop.** They take your check's answers and your timestamps as true. A garbled number that the check calls `:valid` or `:damaged` opens that number's window, and can cost the real frame. On a `WrappingArbiter`, it can also make up to half a cycle of real frames look out of date. One timestamp far in the future, even on an unreadable copy, gets both channels' copies refused until that time.
 
@@ -216,7 +233,7 @@ The proofs cover any check whose answer depends only on the frame's number and p
 - That inside their limits, restarts that the arbiter is told of leave each outcome and count as an `Arbiter` gives them, for frames whose numbers carry on (tests/unwrapped.tests).
 - That the compiler refuses to copy an arbiter, to change its fields from outside, or to pass it a check that edits a variable (test/misuse.sh).
 - That `receive`, `counts` and `skipped` keep their pace as the gaps add up, with numbers in several orders (test/pace.stet, test/wrapping_load.stet).
-- That the examples on this page print what their comments say (test/readme.sh), and what happens past each limit (tests/wrapping.tests, tests/note_restart.tests).
+- That the examples on this page print what their comments say (test/readme.sh), and what happens past each limit (tests/wrapping.tests, tests/note_restart.tests, tests/timing.tests).
 - The demo's outcomes, with its wire format, and that its CRC refuses what a stuck cable sends.
 
 The outcomes, the counts and `skipped()` are also compared with a model that remembers every copy (tests/model.tests, tests/wrapping_model.tests), and totals are checked over millions of frames (test/load.stet, test/wrapping_load.stet). The costs above were measured by hand.

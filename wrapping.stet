@@ -43,7 +43,8 @@ pub unique type WrappingArbiter {
   }
 
 // Frames carry a counter from 0 to one less than `cycle`. Once no window has opened for longer than
-// `quiet_time`, the transmitter is taken to have restarted.
+// `quiet_time`, the transmitter is taken to have restarted. Choose that as README.md says, or up to
+// half a cycle of frames can pass for old ones.
 pub fn WrappingArbiter.new(skew: Skew, cycle: Cycle, quiet_time: Duration) -> WrappingArbiter {
   require quiet_time >= skew
   claim result.skew == skew and result.cycle == cycle and result.quiet_time == quiet_time

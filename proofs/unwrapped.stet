@@ -1,6 +1,6 @@
 // Wrapping alone loses nothing. Twins give the same traffic to both arbiters, with whole numbers
-// for one and a short counter for the other. Inside README.md's limits, they give the same answers.
-// The transmitter never restarts here, so the arbiter is never told that it has.
+// for one and a short counter for the other. Under README.md's six conditions, they give the same
+// answers. The transmitter never restarts here, so the arbiter is never told that it has.
 
 part of proved
 
@@ -16,7 +16,7 @@ data Traffic {
   previous: PerChannel<Sighting?> = PerChannel { a: none, b: none },
 }
 
-// README.md's limits, for a valid or damaged copy.
+// README.md's six conditions, for a valid or damaged copy.
 spec fn Twins.is_within_limits(self, channel: Channel, frame: u64, now: MonotonicTime) -> Bool {
   cycle = @wrapping.cycle
   last_new_at = @traffic.last_new_at else return true

@@ -2,7 +2,7 @@
 // how far a copy can lag. This holds them to their promise. Times are in milliseconds.
 import arbiter { Channel, Validity, WrappingArbiter }
 import random
-import ./wrapping { give }
+import ./wrapping { give, got }
 
 // `half_cycle_time` is the least that the transmitter takes to send half a cycle.
 data Setup { skew: Int, cycle: Int, half_cycle_time: Int, quiet_time: Int, lag: Int }
@@ -13,9 +13,9 @@ fn Setup.new_arbiter(self) -> WrappingArbiter {
 
 // These are the limits, as README.md words them. Keep the two alike.
 
-fn Setup.is_allowed(self) -> Bool { @lag < @quiet_time and @quiet_time < @half_cycle_time }
+fn Setup.is_allowed(self) -> Bool { @lag < @quiet_time and @quiet_time + @lag < @half_cycle_time }
 
-fn Setup.allows_untold_restart(self, silence: Int) -> Bool { silence > @quiet_time }
+fn Setup.allows_untold_restart(self, silence: Int) -> Bool { silence > @quiet_time + @lag }
 
 // `frame` is its place among all that the transmitter has sent, through every restart.
 data Arrival { frame: Int, counter: Int, channel: Channel, time: Int, validity: Validity = :valid }
@@ -79,6 +79,33 @@ test "the limits allow just the quiet times that get through any outage after b 
   }
 
   expect (worst == 0) == setup.is_allowed()
+}
+
+test "a silence is noticed from when the last old frame arrives, and not from when it was sent" {
+  var bus = WrappingArbiter.new(2ms, 256, 100ms)
+  for time in 0..12 {
+    if time < 9 { _ = give(edit bus, :a, time, time) }
+    if time >= 2 { _ = give(edit bus, :b, time - 2, time) }
+  }
+
+  if each(true, false) {
+    expect give(edit bus, :a, 0, 112) == got(:deliver, 768)
+    expect give(edit bus, :b, 0, 114) == got(:duplicate, 768) and bus.restarts() == 1
+  } else {
+    expect give(edit bus, :a, 0, 111) == got(:late, 256)
+  }
+}
+
+test "inside the limits, an outage is either short enough to skip or long enough to start a run" {
+  (quiet_time, counter, time, receipt, skipped, restarts) = each(
+    (87ms, 115, 627, got(:deliver, 883), 126, 0),
+    (87ms, 116, 628, got(:deliver, 1140), 0, 1),
+    (88ms, 116, 628, got(:late, 628), 0, 0),  // This quiet time is past them.
+  )
+  var bus = WrappingArbiter.new(2ms, 256, quiet_time)
+  for frame in 0..=500 { _ = give(edit bus, :b, frame % 256, frame + 40) }
+  expect give(edit bus, :a, counter, time) == receipt
+  expect bus.skipped() == skipped and bus.restarts() == restarts
 }
 
 // The rest draws whole buses that go right up to the limits, and loses their copies at random.

@@ -1,5 +1,5 @@
 // Wrapping alone loses nothing. This gives the same traffic to both arbiters, with a short counter
-// for one and whole numbers for the other, and goes right up to the limits in README.md.
+// for one and whole numbers for the other, and goes right up to README.md's six conditions.
 // Nor does a restart that the arbiter is told of, where the whole numbers just carry on.
 import arbiter { Arbiter, Channel, Frame, Validity, WrappingArbiter }
 import random
