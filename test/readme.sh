@@ -4,7 +4,24 @@ set -eu
 
 mkdir -p tmp
 program=tmp/readme.stet
-trap 'rm -f "$program"' EXIT
+lossy=tmp/readme_lossy.stet
+trap 'rm -f "$program" "$lossy"' EXIT
+
+# The example of telling of a restart has an old frame and a new one. Whichever copy is lost, each
+# has to be delivered once, and the new one with a higher number.
+lose_each_copy() {
+  copies=$(grep -n '^  on_copy(' "$program" | cut -d: -f1)
+  [ -n "$copies" ]
+  for line in $copies; do
+    sed "${line}d" "$program" > "$lossy"
+    printed=$(stet run "$lossy")
+    set -- $(echo "$printed" | sed -n 's/^deliver //p')
+    if [ $# -ne 2 ] || [ "$1" -ge "$2" ]; then
+      printf 'without this line:\n%s\nit printed:\n%s\n' "$(sed -n "${line}p" "$program")" "$printed"
+      exit 1
+    fi
+  done
+}
 
 for example in $(seq "$(grep -c '^```stet$' README.md)"); do
   # Inside the package, it's imported by its own name.
@@ -16,4 +33,6 @@ for example in $(seq "$(grep -c '^```stet$' README.md)"); do
     printf 'example %s should print:\n%s\nbut printed:\n%s\n' "$example" "$expected" "$printed"
     exit 1
   fi
+
+  if grep -q note_restart "$program"; then lose_each_copy; fi
 done
