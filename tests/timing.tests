@@ -2,7 +2,7 @@
 // how far a copy can lag. This holds them to their promise. Times are in milliseconds.
 import arbiter { Channel, Validity, WrappingArbiter }
 import random
-import ./wrapping { give, got }
+import ./wrapping { at, give, got }
 
 // `half_cycle_time` is the least that the transmitter takes to send half a cycle.
 data Setup { skew: Int, cycle: Int, half_cycle_time: Int, quiet_time: Int, lag: Int }
@@ -16,6 +16,11 @@ fn Setup.new_arbiter(self) -> WrappingArbiter {
 fn Setup.is_allowed(self) -> Bool { @lag < @quiet_time and @quiet_time + @lag < @half_cycle_time }
 
 fn Setup.allows_untold_restart(self, silence: Int) -> Bool { silence > @quiet_time + @lag }
+
+// The call comes `wait` after the last old frame is sent, and no later than the first new one.
+fn Setup.allows_call(self, wait: Int) -> Bool { wait >= 0 }
+
+fn Setup.allows_told_restart(self, silence: Int) -> Bool { silence > @skew }
 
 // `frame` is its place among all that the transmitter has sent, through every restart.
 data Arrival { frame: Int, counter: Int, channel: Channel, time: Int, validity: Validity = :valid }
@@ -110,7 +115,8 @@ test "inside the limits, an outage is either short enough to skip or long enough
 
 // The rest draws whole buses that go right up to the limits, and loses their copies at random.
 
-data Sent { counter: Int, time: Int }
+// If the arbiter is told of a restart just before this frame, `told_at` says when.
+data Sent { counter: Int, time: Int, told_at: Int? = none }
 
 fn draw_setup(edit rng: random.Rng, cycle: Int) -> Setup {
   loop {
@@ -127,20 +133,41 @@ fn draw_setup(edit rng: random.Rng, cycle: Int) -> Setup {
   }
 }
 
+// Returns the first frame after a restart, which is as quick as the limits allow.
+fn draw_restart(edit rng: random.Rng, setup: Setup, last: Sent, is_told: Bool) -> Sent {
+  counter = rng.below(setup.cycle)
+  var silence = 0, wait = 0
+  if not is_told {
+    while not setup.allows_untold_restart(silence) { silence += 1 }
+    return Sent { counter, time: last.time + silence }
+  }
+
+  while not setup.allows_call(wait) { wait += 1 }
+  while silence < wait or not setup.allows_told_restart(silence) { silence += 1 }
+  Sent { counter, time: last.time + silence, told_at: last.time + [wait, silence][rng.below(2)] }
+}
+
+// How many of the restarts the arbiter is told of.
+type Telling = no_restart | some_restarts | every_restart
+
 // The transmitter counts in ones, with bursts and pauses, and restarts from any counter.
-fn draw_frames(edit rng: random.Rng, setup: Setup) -> List<Sent> {
+fn draw_frames(edit rng: random.Rng, setup: Setup, telling: Telling) -> List<Sent> {
   half_cycle = setup.cycle.ceil_div(2)
   var frames: List<Sent> = [Sent { counter: rng.below(setup.cycle), time: 0 }], run_size = 1
   for frame in 1..300 {
-    var next = frames[frame - 1]
+    last = frames[frame - 1]
+    pause = [0, 0, 0, 1, 1, rng.below(setup.quiet_time + 3)][rng.below(6)]
+    var next = Sent { counter: (last.counter + 1) % setup.cycle, time: last.time + pause }
     if rng.below(20) == 0 {
-      var silence = 0
-      while not setup.allows_untold_restart(silence) { silence += 1 }
-      next = Sent { counter: rng.below(setup.cycle), time: next.time + silence }
+      is_told = telling == :every_restart or (telling == :some_restarts and rng.below(2) == 0)
+      next = draw_restart(edit rng, setup, last, is_told)
       run_size = 0
-    } else {
-      next.counter = (next.counter + 1) % setup.cycle
-      next.time += [0, 0, 0, 1, 1, rng.below(setup.quiet_time + 3)][rng.below(6)]
+    }
+
+    // README.md advises this, so that no new frame is taken for a repeat whichever copies are lost.
+    if telling == :some_restarts
+        and frames.last_where(it => it.counter == next.counter) is some(used) {
+      next.time = max(next.time, used.time + setup.quiet_time + setup.lag + 1)
     }
 
     if run_size >= half_cycle {
@@ -194,13 +221,40 @@ fn stick_b(edit rng: random.Rng, setup: Setup, edit arrivals: List<Arrival>) {
   arrivals.sort_by(it => it.time)
 }
 
+// Leaves out each copy that has the counter of its channel's last, within the quiet time, and is of
+// another frame. README.md's limits rule those out.
+fn without_false_repeats(setup: Setup, arrivals: [Arrival]) -> List<Arrival> {
+  var kept = List<Arrival>()
+  for next in arrivals {
+    is_false_repeat = kept.last_where(
+      it => it.channel == next.channel and it.validity != :unreadable
+    ) is some(last)
+      and last.counter == next.counter
+      and next.time - last.time <= setup.quiet_time
+      and last.frame != next.frame
+    if not is_false_repeat { kept.push(next) }
+  }
+
+  kept
+}
+
 data Fate { number: i128, first_arrived: Int, is_delivered: Bool = false }
 
 // Each frame with a valid copy inside its window is delivered once, and a later frame has a higher
 // full number.
-fn expect_promise_kept(setup: Setup, arrivals: [Arrival]) {
-  var bus = setup.new_arbiter(), fates = Map<Int, Fate>()
+fn expect_promise_kept(setup: Setup, frames: [Sent], arrivals: [Arrival]) {
+  var bus = setup.new_arbiter(), fates = Map<Int, Fate>(), calls = Deque<(Int, Int)>()
+  for frame, sent in frames {
+    if sent.told_at is some(time) { calls.push_back((time, frame)) }
+  }
+
   for it in arrivals {
+    // Within one instant, a call comes after the old frames' copies and before the new ones'.
+    while calls.first() is some(call) and call <= (it.time, it.frame) {
+      bus.note_restart(at(call.0))
+      calls.pop_front()
+    }
+
     receipt = give(edit bus, it.channel, it.counter, it.time, it.validity)
     if it.validity == :unreadable { continue }
 
@@ -220,8 +274,16 @@ fn expect_promise_kept(setup: Setup, arrivals: [Arrival]) {
 test "inside the limits, each frame is delivered once and numbered in order" (seed: u32) {
   var rng = random.new(seed)
   setup = draw_setup(edit rng, cycle: each(3, 4, 5, 8, 15, 16))
-  frames = draw_frames(edit rng, setup)
+  frames = draw_frames(edit rng, setup, each(Telling.no_restart, :some_restarts))
   var arrivals = draw_arrivals(edit rng, setup, frames)
   if rng.below(4) == 0 { stick_b(edit rng, setup, edit arrivals) }
-  expect_promise_kept(setup, arrivals)
+  expect_promise_kept(setup, frames, arrivals)
+}
+
+test "so it is when a restart that the arbiter is told of uses counters again at once" (seed: u32) {
+  var rng = random.new(seed)
+  setup = draw_setup(edit rng, cycle: each(3, 4, 5, 8, 15, 16))
+  frames = draw_frames(edit rng, setup, :every_restart)
+  arrivals = without_false_repeats(setup, draw_arrivals(edit rng, setup, frames))
+  expect_promise_kept(setup, frames, arrivals)
 }
