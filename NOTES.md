@@ -1,7 +1,7 @@
 # Notes
 
 ## Open questions about the spec
-1. **Should a restarted transmitter's frame be able to join a window from before the restart?** I take the "next new frame" to be the next copy that isn't a repeat and has no open window, so telling the arbiter closes no window. The other channel's copy of the last old frame is then still matched with the first. But a frame from after the restart that comes within the skew of an old one with the same counter is taken for its copy, and is dropped or raises a false alarm. Closing the windows would stop that, but the old frame's second copy would then start the run and be delivered again, even with both channels healthy.
+1. **Is one more limit acceptable for a restart that the arbiter is told of?** The limits on the lag aren't enough by themselves, because of the rule for repeats. If both channels bring counter 0, the arbiter is told, and the transmitter starts again with 0 within the quiet time, that frame is late on both. It costs at most one frame for each channel. So README.md also advises using no counter again within the quiet time and the lag together, and rule 12 depends on that. Forgetting each channel's last copy at the call would lift the limit, but a stuck driver's repeat would then start the run.
 
 ## Rules that must always hold
 A frame is known by its number. That's its sequence number on an arbiter made from a skew alone, and its full number on one with a cycle.

@@ -159,7 +159,7 @@ If the transmitter counts in ones and doesn't restart, and each valid or damaged
 **Cost.** A copy takes about 0.1 µs. The arbiter keeps one payload for each open window, and 32 to 64 bytes for each gap within half a cycle of the highest number. It forgets older gaps and earlier runs. So with a 16-bit counter the gaps take at most about 1 MB. With a 32-bit one, half a cycle is two billion frames, and ten million gaps in that stretch take 300 to 500 MB. Numbers scattered over such a cycle take about 2 µs each.
 
 ### Telling it of a restart
-Call `note_restart` when you know that the transmitter has restarted, as from a reset line or because you ordered it. **Make the call after the last old frame has arrived, and before the restarted transmitter's first.** So if you order a restart, wait until the transmitter has stopped and what it sent has come through. If your drivers queue copies, merge the call in among them by its time.
+Call `note_restart` when you know that the transmitter has restarted, as from a reset line or because you ordered it. **Make the call only once the lag has passed since the last old frame, and before the first new one.** Count from when that frame's quickest copy would arrive, and don't go by what has arrived, since any copy may be lost. So if you order a restart, stop the transmitter, wait for the lag, make the call, and then let it start. **The restart should take longer than the lag and the skew together.** If your drivers queue copies, merge the call in among them by its time.
 
 ```stet
 import bus/arbiter { Channel, Frame, WrappingArbiter }
@@ -171,31 +171,36 @@ fn on_copy(edit bus: WrappingArbiter, channel: Channel, counter: u64, now: Monot
 }
 
 fn main() {
+  // The lag is 2 ms, as is the skew.
   var bus = WrappingArbiter.new(2ms, cycle: 256, quiet_time: 100ms)
   start = Clock.monotonic()
   on_copy(edit bus, :a, 9, start)            // deliver 265
-
-  // The reset line fires, while the last frame's second copy is still on its way.
-  bus.note_restart(start + 1ms)
   on_copy(edit bus, :b, 9, start + 2ms)      // duplicate 265
-  on_copy(edit bus, :a, 0, start + 3ms)      // deliver 768
+
+  // The transmitter stopped after that frame, and the lag has passed, so no copy is on its way.
+  bus.note_restart(start + 3ms)
+
+  // It starts again after 5 ms of silence, which is longer than the lag and the skew together.
+  on_copy(edit bus, :a, 0, start + 5ms)      // deliver 768
+  on_copy(edit bus, :b, 0, start + 7ms)      // duplicate 768
   Console.print("{bus.restarts()} restart")  // 1 restart
 }
 ```
 
 The run starts with the next *new frame*, which is a valid or damaged copy that isn't a repeat and has no open window. The arbiter waits for that however long it takes, and the call can't be taken back. `restarts()` counts the restart when its run starts, and only once, however often you called before then. The first run is never a restart.
 
-Windows that are open stay open, and their frames keep their old numbers. So an old frame whose first copy was damaged can still be delivered after the new run has started, with a lower number.
+The call closes no window, and the open ones' frames keep their old numbers.
 
-The limits above still apply, with the call in the place of a silence. Inside those and these, a restart costs no frame, and none is delivered twice.
+For a restart that you tell it of, these limits take the place of the one on its silence. Inside them and the others [above](#limits), each frame with a valid copy inside its window is still delivered once, and a later frame has a higher full number. **Past them, up to half a cycle of commands can be ignored, with no alarm.**
 
 | The limit | Past it |
 |-|-|
-| No old frame's first copy comes after the call. | That frame starts the run, and the real restart goes unnoticed. |
+| The call comes only once the lag has passed since the last old frame. | An old frame's copy can start the new run or join it, unless its window is open or it's a repeat. That frame is delivered as a new one, perhaps for the second time. Real frames can then look out of date, and the one with that number is late or raises a false alarm. |
 | The call comes before the restarted transmitter's first frame. | The frames before it are judged as for a restart that isn't noticed. If the quiet time has started their run already, or nothing restarted, the call starts another, and `restarts()` counts it. |
-| After the call, an old frame's copy comes inside its window, or is a repeat. So a channel may lag by the skew here, and not by the quiet time. | It starts the new run, or joins it, and its frame is delivered again. Real frames can then look out of date, and the one with that number is late or raises a false alarm. |
-| No frame from after the restart has the counter of an old one whose window is open. A restart that takes longer than the skew rules that out. | It's taken for the old frame's copy, so it's dropped or raises a false alarm. |
-| A channel's first copy after the restart doesn't have the counter of its last, within the quiet time. | It's taken for a repeat. If that happens on both channels, the frame is lost, and the next one starts the run. |
+| The restart's silence is longer than the lag and the skew together. | A new frame can have the counter of an old one whose window is still open. It's taken for that frame's copy, so it's dropped or raises a false alarm. |
+| A channel's first copy after the restart doesn't have the counter of its last, within the quiet time. | It's taken for a repeat, and is late. Unless the other channel delivers it, that one frame is lost. |
+
+Which copies are a channel's last and first depends on which are lost. So to keep to the last limit whatever is lost, **have the transmitter use no counter again until more than the quiet time and the lag together have passed.** One that always restarts from 0, wherever its counter had got to, can only be sure of that by waiting so long. Otherwise it risks one frame for each channel.
 
 ## What's proved
 For an `Arbiter`, these hold for any series of copies and waits, with payloads of any size, and any check. proved.stet runs the real arbiter beside a log of its calls, and states the rules in terms of that log.
@@ -230,10 +235,11 @@ The proofs cover any check whose answer depends only on the frame's number and p
 
 **Only tested.**
 - Those panics, the amount in a `TimeWentBack`, and that the check is called exactly once for each copy.
-- That inside their limits, restarts that the arbiter is told of leave each outcome and count as an `Arbiter` gives them, for frames whose numbers carry on (tests/unwrapped.tests).
+- That restarts that the arbiter is told of leave each outcome and count as an `Arbiter` gives them for frames whose numbers carry on, if each run meets the six conditions and its first frame is the first to arrive (tests/unwrapped.tests).
 - That the compiler refuses to copy an arbiter, to change its fields from outside, or to pass it a check that edits a variable (test/misuse.sh).
 - That `receive`, `counts` and `skipped` keep their pace as the gaps add up, with numbers in several orders (test/pace.stet, test/wrapping_load.stet).
-- That the examples on this page print what their comments say (test/readme.sh), and what happens past each limit (tests/wrapping.tests, tests/note_restart.tests, tests/timing.tests).
+- That the examples on this page print what their comments say, and that the last one works whichever copy is lost (test/readme.sh).
+- What happens past each limit (tests/wrapping.tests, tests/note_restart.tests, tests/timing.tests).
 - The demo's outcomes, with its wire format, and that its CRC refuses what a stuck cable sends.
 
 The outcomes, the counts and `skipped()` are also compared with a model that remembers every copy (tests/model.tests, tests/wrapping_model.tests), and totals are checked over millions of frames (test/load.stet, test/wrapping_load.stet). The costs above were measured by hand.

@@ -136,8 +136,9 @@ pub fn WrappingArbiter.advance(edit self, now: MonotonicTime) fails TimeWentBack
 }
 
 // Tells it that the transmitter has restarted, so the next new frame starts a run without waiting
-// for the quiet time. Call it after the last old frame has arrived, and before the first new one.
-// It advances to `now` too. If this fails, nothing has changed.
+// for the quiet time. Call it only once every copy of the last old frame has had time to arrive,
+// and before the first new frame. README.md has the limits. It advances to `now` too. If this
+// fails, nothing has changed.
 pub fn WrappingArbiter.note_restart(edit self, now: MonotonicTime) fails TimeWentBack {
   claim fails == (now < old @now)
   claim if fails { identical(self, old self) } else { @now == now }

@@ -18,9 +18,9 @@ fn Setup.is_allowed(self) -> Bool { @lag < @quiet_time and @quiet_time + @lag < 
 fn Setup.allows_untold_restart(self, silence: Int) -> Bool { silence > @quiet_time + @lag }
 
 // The call comes `wait` after the last old frame is sent, and no later than the first new one.
-fn Setup.allows_call(self, wait: Int) -> Bool { wait >= 0 }
+fn Setup.allows_call(self, wait: Int) -> Bool { wait >= @lag }
 
-fn Setup.allows_told_restart(self, silence: Int) -> Bool { silence > @skew }
+fn Setup.allows_told_restart(self, silence: Int) -> Bool { silence > @lag + @skew }
 
 // `frame` is its place among all that the transmitter has sent, through every restart.
 data Arrival { frame: Int, counter: Int, channel: Channel, time: Int, validity: Validity = :valid }
@@ -111,6 +111,31 @@ test "inside the limits, an outage is either short enough to skip or long enough
   for frame in 0..=500 { _ = give(edit bus, :b, frame % 256, frame + 40) }
   expect give(edit bus, :a, counter, time) == receipt
   expect bus.skipped() == skipped and bus.restarts() == restarts
+}
+
+test "a restart that's told once the lag has passed works with both channels, or with either" {
+  channels: List<Channel> = each([:a, :b], [:a], [:b])
+  var bus = WrappingArbiter.new(2ms, 256, 100ms)
+  for (counter, sent, number) in [(9, 0, 265), (0, 5, 768)] {
+    if sent > 0 { bus.note_restart(at(3)) }
+    for index, channel in channels {
+      time = if channel == :a { sent } else { sent + 2 }
+      expect give(edit bus, channel, counter, time)
+        == got(if index == 0 { :deliver } else { :duplicate }, number)
+    }
+  }
+
+  expect bus.restarts() == 1
+}
+
+test "a restart has to outlast the lag and the skew, or a new frame can join an old window" {
+  setup = Setup { skew: 2, cycle: 256, half_cycle_time: 128, quiet_time: 100, lag: 2 }
+  (silence, receipt) = each((5, got(:deliver, 512)), (4, got(:disagreement, 256)))
+  var bus = setup.new_arbiter()
+  expect give(edit bus, :b, 0, 2) == got(:deliver, 256)
+  bus.note_restart(at(3))
+  expect give(edit bus, :a, 0, silence, payload: "no") == receipt
+  expect setup.allows_told_restart(silence) == (receipt.outcome == :deliver)
 }
 
 // The rest draws whole buses that go right up to the limits, and loses their copies at random.
