@@ -65,3 +65,23 @@ test "any frame arrives as it was sent, however long the bus has run" (count: u6
       == "frame {sequence} delivered: {command}"
   }
 }
+
+test "a frame that's followed by a stuck cable's bytes is bad, and the clean copy is delivered" {
+  var bus = Arbiter.new(2ms)
+  start = Clock.monotonic()
+  wire = encode(4837, "brake 37%")
+  expect on_copy(edit bus, :a, wire + List.filled(4, u8(0xFF)), start) == "bad copy"
+  expect on_copy(edit bus, :b, wire, start + 1ms) == "frame 4837 delivered: brake 37%"
+}
+
+// Returns the wire with noise in the four bytes from `at`.
+fn with_burst(wire: [u8], at: Int, noise: u32) -> List<u8> {
+  var garbled = copy wire
+  for index, byte in noise.be_bytes() { garbled[at + index] ^= byte }
+  garbled
+}
+
+test "a burst of noise that reaches from the command into the checksum is a bad copy" {
+  wire = encode(2, "brake 20%")
+  expect is_refused(with_burst(wire, each(15, wire.size - 6), 0x61D8_F4EE))
+}
