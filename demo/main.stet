@@ -14,10 +14,24 @@ fn encode(sequence: u64, command: Str) -> List<u8> {
   wire
 }
 
+// The bits in which a copy's checksum differs from the one that it should have.
+fn checksum_error(wire: [u8]) -> u32 {
+  require wire.size >= 4
+
+  end = wire.size - 4
+  wire.load_be32(end) ^ checksum(wire[..end])
+}
+
 // The checksum covers the sequence number, so if it's wrong the number can't be trusted either.
 fn check(wire: [u8]) -> Validity {
-  end = wire.size - 4
-  if end >= 8 and wire.be32(end) == checksum(wire[..end]) { :valid } else { :unreadable }
+  if wire.size >= 12 and checksum_error(wire) == 0 { :valid } else { :unreadable }
+}
+
+// A good copy fails the check if anything follows it, or if it's cut short.
+pub proof fn only_one_size_is_valid(wire: [u8], size: Size) {
+  require size < wire.size
+
+  claim check(wire[..size]) is :unreadable or check(wire) is :unreadable
 }
 
 // This is what each channel's driver calls. It returns what the controller did.

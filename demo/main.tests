@@ -85,3 +85,41 @@ test "a burst of noise that reaches from the command into the checksum is a bad 
   wire = encode(2, "brake 20%")
   expect is_refused(with_burst(wire, each(15, wire.size - 6), 0x61D8_F4EE))
 }
+
+// A CRC is linear, so a burst's error is the XOR of its bits' errors. If no mix of those cancels
+// out, then all 2^32 - 1 bursts at that place are caught.
+test "no change within four neighbouring bytes leaves the checksum right" {
+  wire = encode(2, "x".repeat(each(0..=64)))
+  for at in 0..=wire.size - 4 {
+    var independent = List<u32>()
+    for bit in 0..32 {
+      var error = checksum_error(with_burst(wire, at, u32(1) << bit))
+      for earlier in independent { error = min(error, error ^ earlier) }
+      expect error != 0
+      independent.push(error)
+    }
+  }
+}
+
+test "a burst anywhere in any frame is a bad copy" (sequence: u64, command: Text, noise: u32) {
+  wire = encode(sequence, command)
+  for at in 0..=wire.size - 4 {
+    garbled = with_burst(wire, at, noise)
+    expect is_refused(garbled) == (noise != 0)
+
+    // The test above relies on this.
+    var error: u32 = 0
+    for bit in 0..32 {
+      error ^= checksum_error(with_burst(wire, at, noise & (u32(1) << bit)))
+    }
+
+    expect checksum_error(garbled) == error
+  }
+}
+
+test "any frame that a stuck cable adds to is a bad copy" (sequence: u64, command: Text) {
+  wire = encode(sequence, command)
+  for level in [u8(0), 0xFF] {
+    for size in 1..=64 { expect is_refused(wire + List.filled(size, level)) }
+  }
+}
