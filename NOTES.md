@@ -17,6 +17,7 @@ A frame is known by its number. That's its sequence number on an arbiter made fr
 10. Once the arbiter is told of a restart, the next new frame starts a run, and has a higher full number than every frame before it.
 11. An arbiter that's never told of a restart starts a run only at its first frame, or after the quiet time.
 12. Inside README.md's limits and advice, each frame with a valid copy inside its window is delivered once, and a later frame has a higher full number, through outages and restarts, whichever copies are lost.
+13. The demo never acts on a frame that's damaged only within four neighbouring bytes, or is followed by what a stuck cable sends.
 
 ## Other rules
 - A copy is missing if its frame's window closes with no valid or damaged copy from that channel. So a copy that's unreadable or late is counted as missing too, unless the channel brought another in time.

@@ -30,7 +30,7 @@ fn main() {
 }
 ```
 
-If your frames carry a short counter, or the transmitter can restart, see [Counters that wrap](#counters-that-wrap). demo/main.stet is a fuller program, with a wire format and a CRC. To run it: `stet run demo/main.stet`.
+If your frames carry a short counter, or the transmitter can restart, see [Counters that wrap](#counters-that-wrap). demo/main.stet is a fuller program, with a wire format that has a size and a CRC. To run it: `stet run demo/main.stet`.
 
 ## The calls
 | Call | What it does |
@@ -227,6 +227,8 @@ For a `WrappingArbiter`, these hold for any traffic, inside the limits or not, a
 
 Wrapping alone is proved to lose nothing: each outcome, each channel's counts and `skipped()` are what an `Arbiter` gives for the same frames numbered without wrapping (proofs/unwrapped.stet). That's for traffic that meets the six conditions, from a transmitter that counts in ones and **never restarts**, with no call of `note_restart`. The promise under [Limits](#limits), that each frame is delivered once and a later one has a higher number through outages and restarts, is only tested, whether the arbiter is told of a restart or notices the silence (tests/timing.tests). So are the limits themselves, since no proof speaks of the lag or the transmitter's times. Outside that proof, a `WrappingArbiter`'s `missing` counts and `skipped()` are only tested too.
 
+In the demo, a copy that passes the check is proved to fail it once any bytes are added to its end, or it's cut short. That a frame passes as it was sent, and that the controller obeys the check, are only tested.
+
 **Where the proofs stop.** They take your check's answers and your timestamps as true. A garbled number that the check calls `:valid` or `:damaged` opens that number's window, and can cost the real frame. On a `WrappingArbiter`, it can also make up to half a cycle of real frames look out of date. One timestamp far in the future, even on an unreadable copy, gets both channels' copies refused until that time.
 
 The proofs cover any check whose answer depends only on the frame's number and payload. A check that reads something else too, as the demo's does, is covered as long as the arbiter calls it once for each copy, which is only tested.
@@ -240,6 +242,6 @@ The proofs cover any check whose answer depends only on the frame's number and p
 - That `receive`, `counts` and `skipped` keep their pace as the gaps add up, with numbers in several orders (test/pace.stet, test/wrapping_load.stet).
 - That the examples on this page print what their comments say, and that the last one works whichever copy is lost (test/readme.sh).
 - What happens past each limit (tests/wrapping.tests, tests/note_restart.tests, tests/timing.tests).
-- The demo's outcomes, with its wire format, and that its CRC refuses what a stuck cable sends.
+- The demo's outcomes, with its wire format. Its check refuses what a stuck cable sends by itself, and any change within four neighbouring bytes of a frame (demo/main.tests).
 
 The outcomes, the counts and `skipped()` are also compared with a model that remembers every copy (tests/model.tests, tests/wrapping_model.tests), and totals are checked over millions of frames (test/load.stet, test/wrapping_load.stet). The costs above were measured by hand.

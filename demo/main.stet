@@ -6,25 +6,35 @@ import crc
 // this one starts from an arbitrary value that both ends know.
 fn checksum(bytes: [u8]) -> u32 { crc.crc32(0x6B2D_94C7, bytes) }
 
-// On the wire, a frame is an eight-byte sequence number, a command, and a checksum of both. A
-// shorter number would wrap, and the arbiter would then take every frame for a late copy.
+const header_size = 16
+const checksum_size = 4
+
+// On the wire, a frame is an eight-byte sequence number, the command's size in eight more, the
+// command, and a checksum of all that. A shorter number would wrap, and the arbiter would then take
+// every frame for a late copy.
 fn encode(sequence: u64, command: Str) -> List<u8> {
-  var wire = concat([sequence.be_bytes(), command])
-  wire.put_be32(checksum(wire))
+  var wire = concat([sequence.be_bytes(), u64(command.size).be_bytes(), command])
+
+  // This CRC takes the low bits first, so it's sent that way too. Otherwise it could miss a burst
+  // of noise that reaches from the command into the checksum.
+  wire.put_le32(checksum(wire))
   wire
 }
 
 // The bits in which a copy's checksum differs from the one that it should have.
 fn checksum_error(wire: [u8]) -> u32 {
-  require wire.size >= 4
+  require wire.size >= checksum_size
 
-  end = wire.size - 4
-  wire.load_be32(end) ^ checksum(wire[..end])
+  end = wire.size - checksum_size
+  wire.load_le32(end) ^ checksum(wire[..end])
 }
 
 // The checksum covers the sequence number, so if it's wrong the number can't be trusted either.
 fn check(wire: [u8]) -> Validity {
-  if wire.size >= 12 and checksum_error(wire) == 0 { :valid } else { :unreadable }
+  // A checksum alone can't say where a frame ends, since what follows one can pass for another.
+  size = wire.size - header_size - checksum_size
+  is_whole = size >= 0 and wire.load_be64(8) == u64(size)
+  if is_whole and checksum_error(wire) == 0 { :valid } else { :unreadable }
 }
 
 // A good copy fails the check if anything follows it, or if it's cut short.
@@ -37,10 +47,10 @@ pub proof fn only_one_size_is_valid(wire: [u8], size: Size) {
 // This is what each channel's driver calls. It returns what the controller did.
 fn on_copy(edit bus: Arbiter, channel: Channel, wire: [u8], now: MonotonicTime) -> Text {
   // A copy that's too short to take apart still goes to the arbiter, to be counted as bad.
-  frame = if wire.size < 12 {
+  frame = if wire.size < header_size + checksum_size {
     Frame { sequence: 0, payload: wire }
   } else {
-    Frame { sequence: wire.load_be64(0), payload: wire[8..wire.size - 4] }
+    Frame { sequence: wire.load_be64(0), payload: wire[header_size..wire.size - checksum_size] }
   }
 
   match bus.receive(channel, frame, now, _ => check(wire)) {
