@@ -44,8 +44,10 @@ pub proof fn only_one_size_is_valid(wire: [u8], size: Size) {
   claim check(wire[..size]) is :unreadable or check(wire) is :unreadable
 }
 
+type Controller { bus: Arbiter = Arbiter.new(2ms) }
+
 // This is what each channel's driver calls. It returns what the controller did.
-fn on_copy(edit bus: Arbiter, channel: Channel, wire: [u8], now: MonotonicTime) -> Text {
+fn Controller.on_copy(edit self, channel: Channel, wire: [u8], now: MonotonicTime) -> Text {
   // A copy that's too short to take apart still goes to the arbiter, to be counted as bad.
   frame = if wire.size < header_size + checksum_size {
     Frame { sequence: 0, payload: wire }
@@ -53,7 +55,7 @@ fn on_copy(edit bus: Arbiter, channel: Channel, wire: [u8], now: MonotonicTime) 
     Frame { sequence: wire.load_be64(0), payload: wire[header_size..wire.size - checksum_size] }
   }
 
-  match bus.receive(channel, frame, now, _ => check(wire)) {
+  match @bus.receive(channel, frame, now, _ => check(wire)) {
     :deliver => "frame {frame.sequence} delivered: {frame.payload.utf8_lossy()}"
     :duplicate => "frame {frame.sequence} again"
     :disagreement => "ALARM: the channels disagree on frame {frame.sequence}"
@@ -79,14 +81,14 @@ fn main() {
     (38ms, Channel.b, encode(4, "release")),
   ]
 
-  var bus = Arbiter.new(2ms)
+  var brake = Controller {}
   start = Clock.monotonic()
   for (time, channel, wire) in traffic {
-    Console.print("{time} on {channel.name}: {on_copy(edit bus, channel, wire, start + time)}")
+    Console.print("{time} on {channel.name}: {brake.on_copy(channel, wire, start + time)}")
   }
 
   for channel in Channel.all {
-    counts = bus.counts(channel)
+    counts = brake.bus.counts(channel)
     Console.print("{channel.name}: {counts.missing} missing, {counts.bad} bad, {counts.late} late")
   }
 }

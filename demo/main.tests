@@ -21,16 +21,16 @@ test "every frame gets through once, and the wrong command raises the alarm" {
 }
 
 test "a cable that's stuck high brings a bad copy, and the working one isn't blamed" {
-  var bus = Arbiter.new(2ms)
+  var brake = Controller {}
   now = Clock.monotonic()
-  expect on_copy(edit bus, :a, List.filled(8, u8(0xFF)), now) == "bad copy"
-  bus.advance(now + 1s)
-  expect bus.counts(:a).bad == 1 and bus.counts(:b).missing == 0
+  expect brake.on_copy(:a, List.filled(8, u8(0xFF)), now) == "bad copy"
+  brake.bus.advance(now + 1s)
+  expect brake.bus.counts(:a).bad == 1 and brake.bus.counts(:b).missing == 0
 }
 
 fn is_refused(wire: [u8]) -> Bool {
-  var bus = Arbiter.new(2ms)
-  on_copy(edit bus, :a, wire, Clock.monotonic()) == "bad copy"
+  var brake = Controller {}
+  brake.on_copy(:a, wire, Clock.monotonic()) == "bad copy"
 }
 
 test "nothing that a broken cable makes by itself is taken for a frame" {
@@ -51,27 +51,27 @@ test "nothing that a broken cable makes by itself is taken for a frame" {
 }
 
 test "commands still get through after four billion frames" {
-  var bus = Arbiter.new(2ms)
+  var brake = Controller {}
   start = Clock.monotonic()
-  expect on_copy(edit bus, :a, encode(1, "release"), start) == "frame 1 delivered: release"
-  expect on_copy(edit bus, :a, encode(4_294_967_297, "brake"), start + 12_000h)
+  expect brake.on_copy(:a, encode(1, "release"), start) == "frame 1 delivered: release"
+  expect brake.on_copy(:a, encode(4_294_967_297, "brake"), start + 12_000h)
     == "frame 4294967297 delivered: brake"
 }
 
 test "any frame arrives as it was sent, however long the bus has run" (count: u64, command: Text) {
   for sequence in [count, ~count] {
-    var bus = Arbiter.new(2ms)
-    expect on_copy(edit bus, :a, encode(sequence, command), Clock.monotonic())
+    var brake = Controller {}
+    expect brake.on_copy(:a, encode(sequence, command), Clock.monotonic())
       == "frame {sequence} delivered: {command}"
   }
 }
 
 test "a frame that's followed by a stuck cable's bytes is bad, and the clean copy is delivered" {
-  var bus = Arbiter.new(2ms)
+  var brake = Controller {}
   start = Clock.monotonic()
   wire = encode(4837, "brake 37%")
-  expect on_copy(edit bus, :a, wire + List.filled(4, u8(0xFF)), start) == "bad copy"
-  expect on_copy(edit bus, :b, wire, start + 1ms) == "frame 4837 delivered: brake 37%"
+  expect brake.on_copy(:a, wire + List.filled(4, u8(0xFF)), start) == "bad copy"
+  expect brake.on_copy(:b, wire, start + 1ms) == "frame 4837 delivered: brake 37%"
 }
 
 // Returns the wire with noise in the four bytes from `at`.
