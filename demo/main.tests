@@ -123,3 +123,16 @@ test "any frame that a stuck cable adds to is a bad copy" (sequence: u64, comman
     for size in 1..=64 { expect is_refused(wire + List.filled(size, level)) }
   }
 }
+
+test "a command that arrives after a newer one is out of date, and isn't acted on" {
+  var brake = Controller {}
+  start = Clock.monotonic()
+  expect brake.on_copy(:a, encode(11, "brake 90%"), start) == "frame 11 delivered: brake 90%"
+  expect brake.on_copy(:b, encode(10, "release"), start + 1ms) == "frame 10 is out of date"
+  expect brake.on_copy(:a, encode(12, "release"), start + 2ms) == "frame 12 delivered: release"
+}
+
+test "a first frame numbered 0 is acted on" {
+  var brake = Controller {}
+  expect brake.on_copy(:a, encode(0, "release"), Clock.monotonic()) == "frame 0 delivered: release"
+}
