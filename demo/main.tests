@@ -136,3 +136,18 @@ test "a first frame numbered 0 is acted on" {
   var brake = Controller {}
   expect brake.on_copy(:a, encode(0, "release"), Clock.monotonic()) == "frame 0 delivered: release"
 }
+
+data Arrival { channel: Channel, sequence: u64, is_garbled: Bool, wait: u8 }
+
+test "in any order, just the good commands that are the newest so far are acted on" (
+  arrivals: [Arrival],
+) {
+  var brake = Controller {}, now = Clock.monotonic(), good = List<u64>()
+  for it in arrivals {
+    now += Int(it.wait) * 20us
+    wire = with_burst(encode(it.sequence, "go"), 0, if it.is_garbled { 1 } else { 0 })
+    is_newest = not it.is_garbled and good.all(earlier => earlier < it.sequence)
+    expect brake.on_copy(it.channel, wire, now).contains("delivered") == is_newest
+    if not it.is_garbled { good.push(it.sequence) }
+  }
+}
