@@ -26,3 +26,4 @@ A frame is known by its number. That's its sequence number on an arbiter made fr
 - The check is called once for each copy, even one that turns out to be late, has a counter that's out of range or is refused for its time.
 - A number that neither channel brought isn't counted as missing.
 - A full number belongs to the run in which it was first given. So a repeat keeps its old number after a restart, and so does a copy whose window is still open. Neither adds to the new run's skipped numbers.
+- The demo reports a frame as out of date if it has acted on a newer one. That frame's other copy is still compared, and can raise the alarm.

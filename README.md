@@ -59,7 +59,7 @@ A frame's *window* opens when its first valid or damaged copy arrives, and lasts
 
 **Time can't go back.** A call whose `now` is earlier than the last fails with `TimeWentBack`, and changes nothing. If your drivers queue copies with their own timestamps, merge the queues by time first, and empty them before you call `advance`. A refused copy is lost unless you give it again, which you can do at `bus.now`, the latest time that the arbiter was given.
 
-**Frames are delivered as they arrive,** so an older one can follow a newer. If that matters, as when each command replaces the last, compare their numbers before you act.
+**Frames are delivered as they arrive,** so an older one can follow a newer. If that matters, as when each command replaces the last, compare their numbers before you act, as the demo does.
 
 **An `Arbiter`'s sequence numbers can't come round again.** They're 64 bits wide, and one that's reused is late. For a counter that wraps or restarts, use a `WrappingArbiter`.
 
@@ -242,6 +242,6 @@ The proofs cover any check whose answer depends only on the frame's number and p
 - That `receive`, `counts` and `skipped` keep their pace as the gaps add up, with numbers in several orders (test/pace.stet, test/wrapping_load.stet).
 - That the examples on this page print what their comments say, and that the last one works whichever copy is lost (test/readme.sh).
 - What happens past each limit (tests/wrapping.tests, tests/note_restart.tests, tests/timing.tests).
-- The demo's outcomes, with its wire format. Its check refuses what a stuck cable sends by itself, and any change within four neighbouring bytes of a frame (demo/main.tests).
+- The demo's outcomes, with its wire format. Its check refuses what a stuck cable sends by itself, and any change within four neighbouring bytes of a frame. It acts on no command that's older than one it has acted on (demo/main.tests).
 
 The outcomes, the counts and `skipped()` are also compared with a model that remembers every copy (tests/model.tests, tests/wrapping_model.tests), and totals are checked over millions of frames (test/load.stet, test/wrapping_load.stet). The costs above were measured by hand.

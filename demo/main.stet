@@ -44,7 +44,11 @@ pub proof fn only_one_size_is_valid(wire: [u8], size: Size) {
   claim check(wire[..size]) is :unreadable or check(wire) is :unreadable
 }
 
-type Controller { bus: Arbiter = Arbiter.new(2ms) }
+type Controller {
+  bus: Arbiter = Arbiter.new(2ms),
+  // The number of the last command that was acted on.
+  newest: u64? = none,
+}
 
 // This is what each channel's driver calls. It returns what the controller did.
 fn Controller.on_copy(edit self, channel: Channel, wire: [u8], now: MonotonicTime) -> Text {
@@ -56,7 +60,13 @@ fn Controller.on_copy(edit self, channel: Channel, wire: [u8], now: MonotonicTim
   }
 
   match @bus.receive(channel, frame, now, _ => check(wire)) {
-    :deliver => "frame {frame.sequence} delivered: {frame.payload.utf8_lossy()}"
+    // Each command replaces the last, and an older frame can arrive after a newer.
+    :deliver if @newest is some(newest) and frame.sequence < newest =>
+      "frame {frame.sequence} is out of date"
+    :deliver => {
+      @newest = frame.sequence
+      "frame {frame.sequence} delivered: {frame.payload.utf8_lossy()}"
+    }
     :duplicate => "frame {frame.sequence} again"
     :disagreement => "ALARM: the channels disagree on frame {frame.sequence}"
     :bad => "bad copy"
