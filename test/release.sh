@@ -1,0 +1,24 @@
+#!/bin/sh
+# Adds the package to a new project, as a user would. The package's own proofs can use claims that a
+# user's release doesn't, so only this shows that a program with `must terminate` can be released.
+set -eu
+
+package=$PWD
+project=$(mktemp -d)
+trap 'rm -rf "$project"' EXIT
+cd "$project"
+
+# Runs a command, and shows what it printed if it fails.
+run() {
+  report=$("$@" 2>&1) || { echo "$report"; exit 1; }
+}
+
+run stet new . tool empty
+run stet add "$package" bus/arbiter
+
+for example in $(seq "$(grep -c '^```stet$' "$package/README.md")"); do
+  echo 'must terminate' > src/main.stet
+  awk -v wanted="$example" '/^```/ { inside = /stet/ && ++seen == wanted; next } inside' \
+    "$package/README.md" >> src/main.stet
+  run stet release
+done
