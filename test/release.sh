@@ -8,13 +8,16 @@ project=$(mktemp -d)
 trap 'rm -rf "$project"' EXIT
 cd "$project"
 
-# Runs a command, and shows what it printed if it fails.
+# Runs a command, and keeps what it printed in $report. That's shown if it fails.
 run() {
   report=$("$@" 2>&1) || { echo "$report"; exit 1; }
 }
 
 run stet new . tool empty
 run stet add "$package" bus/arbiter
+
+# This covers every loop and recursion in the package, whether or not an example reaches it.
+if echo "$report" | grep 'may not terminate'; then exit 1; fi
 
 for example in $(seq "$(grep -c '^```stet$' "$package/README.md")"); do
   echo 'must terminate' > src/main.stet
