@@ -241,6 +241,7 @@ The proofs cover any check whose answer depends only on the frame's number and p
 - That the compiler refuses to copy an arbiter, to change its fields from outside, or to pass it a check that edits a variable (test/misuse.sh).
 - That `receive`, `counts` and `skipped` keep their pace as the gaps add up, with numbers in several orders (test/pace.stet, test/wrapping_load.stet).
 - That the examples on this page print what their comments say, and that the last one works whichever copy is lost (test/readme.sh).
+- That each of them can be released with `must terminate`, in a project that has added the package (test/release.sh).
 - What happens past each limit (tests/wrapping.tests, tests/note_restart.tests, tests/timing.tests).
 - The demo's outcomes, with its wire format. Its check refuses what a stuck cable sends by itself, and any change within four neighbouring bytes of a frame. It acts on no command that's older than one it has acted on (demo/main.tests).
 

@@ -148,7 +148,8 @@ fn forget_gaps(edit gaps: SortedMap<i128, i128>, below: i128) {
   while gaps.first() is some(gap) and gap.key < below {
     decreases gaps.size
 
-    _ = gaps.pop_first()
+    // There's always one to pop. Saying so here lets a user's release see that the loop ends.
+    if gaps.pop_first() is none { break }
   }
 }
 
