@@ -145,7 +145,7 @@ Say that the cycle is 256, with a frame each millisecond, so half a cycle takes 
 If no time fits the first three, you need a shorter lag, a longer counter, a transmitter that waits before it starts, or a way to know of each restart.
 
 ### When the counts are exact too
-If the transmitter counts in ones and doesn't restart, and each valid or damaged copy meets these six conditions, every outcome and count is what an `Arbiter` gives for the same frames numbered without wrapping. Keeping to the limits above takes care of the first five, except that a stuck driver can break the fourth as it recovers. Its repeats meet them all, if each comes within the quiet time of the last.
+If the transmitter counts in ones and doesn't restart, and each valid or damaged copy meets these six conditions, every outcome and count is what an `Arbiter` gives for the same frames numbered without wrapping. A stuck driver's repeats meet them all, if each comes within the quiet time of the last. Plan by the limits above, and not by these. A long outage can break these even so, and the frames that it loses then aren't counted as skipped.
 
 | The condition | Without it |
 |-|-|

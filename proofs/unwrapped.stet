@@ -6,7 +6,7 @@ part of proved
 
 data Sighting { frame: u64, time: MonotonicTime }
 
-// What the limits need to know of the valid and damaged copies so far, by their whole numbers.
+// What the conditions need to know of the valid and damaged copies so far, by their whole numbers.
 data Traffic {
   // The highest frame so far, and when a frame's first copy last arrived.
   newest: u64 = 0,

@@ -66,7 +66,7 @@ type Few = Int where 0 <= it <= 5
 
 const cycles = [3, 4, 5, 15, 16, 256, 1 << 32]
 
-// Returns the traffic that was inside the limits.
+// Returns the traffic that met the conditions.
 fn compare(skew: Few, cycle: Int, seed: u32, has_restarts: Bool) -> Traffic {
   var rng = random.new(seed)
   quiet_time = skew + rng.below(8)
@@ -116,7 +116,7 @@ fn compare(skew: Few, cycle: Int, seed: u32, has_restarts: Bool) -> Traffic {
 test "inside the limits, a short counter changes no outcome or count" (skew: Few, seed: u32) {
   traffic = compare(skew, each(cycles), seed, has_restarts: false)
 
-  // The limits let real traffic through.
+  // The conditions let real traffic through.
   expect traffic.first_copies.size >= 10
 }
 

@@ -159,7 +159,7 @@ test "the check is called once for each copy, and sees the counter as it came" {
   }
 }
 
-// The rest show what README.md says will happen past each of its limits.
+// The rest show what README.md says will happen past its limits, and without each condition.
 
 // Channel a has brought frames 16 to 25, one each millisecond up to 9.
 fn busy_bus() -> WrappingArbiter {
