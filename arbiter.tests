@@ -159,6 +159,18 @@ test "a late copy stays counted as missing, and may be bad as well" {
   expect bus.counts(:b) == Counts { missing: 1, bad: 1, late: 2 } and bus.counts(:a) == Counts {}
 }
 
+test "a frame that's damaged on both channels is missing on neither, and a good copy can be late" {
+  var bus = Arbiter.new(2ms)
+  expect bus.damaged(:a, 4, 0ms) == :bad
+  expect bus.damaged(:b, 4, 1ms) == :bad
+  expect bus.good(:a, 4, "go", 3ms) == :late
+  expect bus.counts(:a) == Counts { bad: 1, late: 1 } and bus.counts(:b) == Counts { bad: 1 }
+
+  var message = ""
+  bus.advance(at(1ms)) catch e { message = "{e}" }
+  expect message == "the time given to the arbiter went back by 2ms"
+}
+
 test "a number that neither channel brought is skipped, until it turns up" {
   var bus = Arbiter.new(5ms)
   expect bus.skipped() == 0

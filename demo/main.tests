@@ -1,3 +1,4 @@
+import codec
 import system { FakeLog, FakeStdout }
 
 test "every frame gets through once, and the wrong command raises the alarm" {
@@ -48,6 +49,17 @@ test "nothing that a broken cable makes by itself is taken for a frame" {
       }
     }
   }
+}
+
+test "on the wire, a frame is its number, its size, its command and its checksum" {
+  expect codec.hex(encode(2, "go")) == "0000000000000002" + "0000000000000002" + "676f" + "ad10e062"
+}
+
+test "a frame with an empty command is delivered, and anything shorter is a bad copy" {
+  var brake = Controller {}
+  wire = encode(7, "")
+  expect brake.on_copy(:a, wire, Clock.monotonic()) == "frame 7 delivered: "
+  expect is_refused(wire[..19])
 }
 
 test "commands still get through after four billion frames" {
@@ -129,6 +141,16 @@ test "a command that arrives after a newer one is out of date, and isn't acted o
   start = Clock.monotonic()
   expect brake.on_copy(:a, encode(11, "brake 90%"), start) == "frame 11 delivered: brake 90%"
   expect brake.on_copy(:b, encode(10, "release"), start + 1ms) == "frame 10 is out of date"
+  expect brake.on_copy(:a, encode(12, "release"), start + 2ms) == "frame 12 delivered: release"
+}
+
+test "a command that's out of date is still compared, and can raise the alarm" {
+  var brake = Controller {}
+  start = Clock.monotonic()
+  expect brake.on_copy(:a, encode(11, "brake 90%"), start) == "frame 11 delivered: brake 90%"
+  expect brake.on_copy(:b, encode(10, "release"), start + 1ms) == "frame 10 is out of date"
+  expect brake.on_copy(:a, encode(10, "brake 5%"), start + 2ms)
+    == "ALARM: the channels disagree on frame 10"
   expect brake.on_copy(:a, encode(12, "release"), start + 2ms) == "frame 12 delivered: release"
 }
 

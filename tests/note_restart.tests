@@ -118,6 +118,15 @@ test "a stuck channel doesn't start the run, and keeps its old number" {
   expect bus.restarts() == 1 and bus.skipped() == 0
 }
 
+test "repeats put off the run, until one comes more than the quiet time after the last" {
+  var bus = new_bus()
+  expect give(edit bus, :a, 0, 0) == got(:deliver, 256)
+  bus.note_restart(at(3))
+  for time in [100, 200] { expect give(edit bus, :a, 0, time) == got(:late, 256) }
+  expect bus.restarts() == 0
+  expect give(edit bus, :a, 0, 301) == got(:deliver, 512) and bus.restarts() == 1
+}
+
 // The rest show what README.md says will happen past each of the call's limits.
 
 test "if it's told too early, an old frame starts the run, and the real restart is missed" {

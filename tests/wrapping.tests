@@ -140,6 +140,25 @@ test "the longest cycle wraps too, and time may jump from one end to the other" 
   expect bus.restarts() == 2
 }
 
+test "a copy that fills a gap in the latest run is no longer skipped, and earlier runs' gaps stay" {
+  var bus = new_bus()
+  expect give(edit bus, :a, 5, 0) == got(:deliver, 261)
+  expect give(edit bus, :a, 8, 1) == got(:deliver, 264) and bus.skipped() == 2
+  expect give(edit bus, :a, 10, 200) == got(:deliver, 522)
+  expect bus.restarts() == 1 and bus.skipped() == 2
+  expect give(edit bus, :b, 7, 201) == got(:deliver, 519) and bus.skipped() == 4
+  expect give(edit bus, :b, 8, 202) == got(:deliver, 520) and bus.skipped() == 3
+}
+
+test "with no skew and no quiet time, the next instant starts a run" {
+  var bus = WrappingArbiter.new(0s, 3, 0s)
+  expect give(edit bus, :a, 2, 0) == got(:deliver, 5)
+  expect give(edit bus, :b, 2, 0) == got(:duplicate, 5)
+  expect give(edit bus, :a, 0, 0) == got(:deliver, 6)
+  expect give(edit bus, :a, 0, 1) == got(:deliver, 9)
+  expect bus.restarts() == 1 and bus.skipped() == 0 and bus.counts(:b) == Counts { missing: 1 }
+}
+
 // A check can't edit a counter, so this one calls a port, whose calls a test can list.
 port Checker {
   verdict(sequence: u64) readonly -> Validity
@@ -160,6 +179,35 @@ test "the check is called once for each copy, and sees the counter as it came" {
 }
 
 // The rest show what README.md says will happen past its limits, and without each condition.
+
+test "a copy that lags by more than the skew is late, and can't raise the alarm" {
+  (skew, outcome, counts) = each(
+    (2ms, Outcome.late, Counts { missing: 1, late: 1 }),
+    (10ms, Outcome.disagreement, Counts {}),
+  )
+  var bus = WrappingArbiter.new(skew, 256, 100ms)
+  expect give(edit bus, :a, 0, 0) == got(:deliver, 256)
+  expect give(edit bus, :b, 0, 10, payload: "no") == got(outcome, 256) and bus.counts(:b) == counts
+  bus.advance(at(30))
+  expect bus.counts(:a) == Counts {} and bus.counts(:b) == counts
+}
+
+test "after a timestamp far ahead, copies given again at that time only last for one cycle" {
+  var bus = new_bus()
+  far_ahead = 3_600_000
+  expect give(edit bus, :b, 0, far_ahead, :unreadable) == got(:bad, none)
+  expect give(edit bus, :a, 0, 1) fails TimeWentBack { .. }
+  expect bus.now == at(far_ahead)
+  for counter in 0..256 {
+    expect give(edit bus, :a, counter, far_ahead) == got(:deliver, 256 + counter)
+  }
+
+  expect give(edit bus, :a, 0, far_ahead, payload: "no") == got(:duplicate, 256)
+  expect give(edit bus, :b, 0, far_ahead, payload: "no") == got(:disagreement, 256)
+  for n in 257..10_000 {
+    expect give(edit bus, :a, n % 256, far_ahead) == got(:duplicate, 256 + n % 256)
+  }
+}
 
 // Channel a has brought frames 16 to 25, one each millisecond up to 9.
 fn busy_bus() -> WrappingArbiter {
