@@ -136,6 +136,34 @@ fn Windows.add(edit self, sequence: u64, take window: Window) {
   @closing_order.push_back(sequence)
 }
 
+// An unreadable copy belongs to no frame, so it's only counted.
+fn Windows.judge_unreadable(edit self, channel: Channel) -> Outcome {
+  add_one(edit @faults.on(channel).bad)
+  :bad
+}
+
+// Says what becomes of a valid or damaged copy of the frame with this number, and counts it if it's
+// bad or late. If the frame is new, open its window first. Without `inline`, each copy would take a
+// tenth more work.
+inline fn Windows.judge(
+  edit self,
+  channel: Channel,
+  frame: Frame,
+  validity: Validity,
+  number: i128,
+) -> Outcome {
+  if validity is not :valid { add_one(edit @faults.on(channel).bad) }
+
+  // A stuck channel's counter comes round again, and the window that has it then is a newer
+  // frame's.
+  if edit @open.get(frame.sequence) is some(window) and window.number == number {
+    return window.add_copy(channel, validity, frame.payload)
+  }
+
+  add_one(edit @faults.on(channel).late)
+  :late
+}
+
 fn Windows.close_expired(edit self, now: MonotonicTime, skew: Skew) {
   claim never panics except [add_one]
   claim closed_expired(old self, self, now, skew)
@@ -195,7 +223,10 @@ pub unique type Arbiter {
   windows: Windows,
 }
   claim every sequence, window in @windows.open {
-    @seen.has(sequence) and window.opened_at <= @now and @now - window.opened_at <= @skew
+    @seen.has(sequence)
+      and window.number == sequence
+      and window.opened_at <= @now
+      and @now - window.opened_at <= @skew
   }
   claim every method { @skew == old @skew }
 
@@ -222,21 +253,15 @@ pub fn Arbiter.receive(
 
   validity = check(frame)
   @advance(now)
-  if validity is not :valid { add_one(edit @windows.faults.on(channel).bad) }
 
   // A garbled number mustn't open a window, or the real frame with that number would be late.
-  if validity is :unreadable { return :bad }
+  if validity is :unreadable { return @windows.judge_unreadable(channel) }
 
   if @seen.add(frame.sequence) {
     @windows.add(frame.sequence, Window { number: frame.sequence, opened_at: now })
   }
 
-  edit window = @windows.open.get(frame.sequence) else {
-    add_one(edit @windows.faults.on(channel).late)
-    return :late
-  }
-
-  window.add_copy(channel, validity, frame.payload)
+  @windows.judge(channel, frame, validity, number: frame.sequence)
 }
 
 // Closes the windows that have run out by `now`. `receive` does this too, so it's only needed to

@@ -81,22 +81,15 @@ pub fn WrappingArbiter.receive(
   answer = check(frame)
   validity = if counter < u64(@cycle) { answer } else { Validity.unreadable }
   @advance(now)
-  if validity is not :valid { add_one(edit @windows.faults.on(channel).bad) }
-  if validity is :unreadable { return Receipt { outcome: :bad, number: none } }
+  if validity is :unreadable {
+    return Receipt { outcome: @windows.judge_unreadable(channel), number: none }
+  }
 
   number = @repeated_number(channel, counter)
     else @windows.open.get(counter)?.number
     else @open_if_new(counter)
   @last_copy.on(channel) = LastCopy { counter, number, time: now }
-
-  // A stuck channel's counter comes round again, and the window that has it then is a newer
-  // frame's.
-  if edit @windows.open.get(counter) is some(window) and window.number == number {
-    return Receipt { outcome: window.add_copy(channel, validity, frame.payload), number }
-  }
-
-  add_one(edit @windows.faults.on(channel).late)
-  Receipt { outcome: :late, number }
+  Receipt { outcome: @windows.judge(channel, frame, validity, number), number }
 }
 
 // The number of the channel's last copy, if a copy with this counter is a repeat of it.
