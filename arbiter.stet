@@ -113,6 +113,8 @@ internal type Windows {
   open: Map<u64, Window> = Map(),
   // The keys of `open`, in the order that they'll close.
   closing_order: Deque<u64> = Deque(),
+  // When the latest window opened, even if it has closed since.
+  last_opened_at: MonotonicTime? = none,
   faults: PerChannel<Counts> = PerChannel { a: Counts {}, b: Counts {} },
 }
   claim is_closing_order(@closing_order.items(), @open)
@@ -128,12 +130,13 @@ spec fn is_closing_order(order: [u64], open: Map<u64, Window>) -> Bool {
     }
 }
 
-fn Windows.add(edit self, sequence: u64, take window: Window) {
+fn Windows.open_new(edit self, sequence: u64, number: i128, now: MonotonicTime) {
   proved require not @open.has(sequence)
-  proved require every _, earlier in @open { earlier.opened_at <= window.opened_at }
+  proved require every _, earlier in @open { earlier.opened_at <= now }
 
-  @open[sequence] = window
+  @open[sequence] = Window { number, opened_at: now }
   @closing_order.push_back(sequence)
+  @last_opened_at = now
 }
 
 // An unreadable copy belongs to no frame, so it's only counted.
@@ -258,7 +261,7 @@ pub fn Arbiter.receive(
   if validity is :unreadable { return @windows.judge_unreadable(channel) }
 
   if @seen.add(frame.sequence) {
-    @windows.add(frame.sequence, Window { number: frame.sequence, opened_at: now })
+    @windows.open_new(frame.sequence, number: frame.sequence, now)
   }
 
   @windows.judge(channel, frame, validity, number: frame.sequence)

@@ -23,20 +23,21 @@ pub unique type WrappingArbiter {
   numbers: FullNumbers,
   // No two open windows share a counter, since a copy with that counter would join the first.
   windows: Windows = Windows {},
-  last_opened_at: MonotonicTime? = none,
   last_copy: PerChannel<LastCopy?> = PerChannel { a: none, b: none },
   restart_count: Int = 0,
   // Whether it has been told of a restart whose run hasn't started yet.
   is_restart_due: Bool = false,
 }
   claim @numbers.cycle == @cycle and @quiet_time >= @skew
-  claim if @last_opened_at is some(time) {
+  claim if @windows.last_opened_at is some(time) {
     time <= @now and @numbers.highest >= @cycle
   } else {
     @numbers.highest == 0
   }
   claim every _, window in @windows.open {
-    @last_opened_at is some(time) and window.opened_at <= time and @now - window.opened_at <= @skew
+    @windows.last_opened_at is some(time)
+      and window.opened_at <= time
+      and @now - window.opened_at <= @skew
   }
   claim every method {
     @skew == old @skew and @cycle == old @cycle and @quiet_time == old @quiet_time
@@ -85,11 +86,29 @@ pub fn WrappingArbiter.receive(
     return Receipt { outcome: @windows.judge_unreadable(channel), number: none }
   }
 
-  number = @repeated_number(channel, counter)
-    else @windows.open.get(counter)?.number
-    else @open_if_new(counter)
+  number = @assign_number(channel, counter)
   @last_copy.on(channel) = LastCopy { counter, number, time: now }
   Receipt { outcome: @windows.judge(channel, frame, validity, number), number }
+}
+
+// Gives a valid or damaged copy its full number, by the first of README.md's four rules that fits.
+// If that number is new, its window opens. It's `inline` for speed, as `Windows.judge` is.
+inline fn WrappingArbiter.assign_number(edit self, channel: Channel, counter: u64) -> i128 {
+  proved require counter < @cycle
+
+  // 1. A repeat.
+  if @repeated_number(channel, counter) is some(number) { return number }
+
+  // 2. An open window.
+  if @windows.open.get(counter) is some(window) { return window.number }
+
+  // 3. A new run.
+  if @is_restart_due or @has_been_quiet() { return @start_run(counter) }
+
+  // 4. The nearest.
+  number = @numbers.nearest(counter)
+  if @numbers.add(number) { @windows.open_new(counter, number, @now) }
+  number
 }
 
 // The number of the channel's last copy, if a copy with this counter is a repeat of it.
@@ -98,21 +117,21 @@ fn WrappingArbiter.repeated_number(self, channel: Channel, counter: u64) -> i128
   if last.counter == counter and @now - last.time <= @quiet_time { last.number } else { none }
 }
 
-// Returns the number for a counter that has no open window, and opens one if that number is new.
-fn WrappingArbiter.open_if_new(edit self, counter: u64) -> i128 {
+// Whether no window has opened within the quiet time. That's so before the first frame too.
+fn WrappingArbiter.has_been_quiet(self) -> Bool {
+  time = @windows.last_opened_at else return true
+  @now - time > @quiet_time
+}
+
+// Opens the window of a new run's first frame, and returns its number.
+fn WrappingArbiter.start_run(edit self, counter: u64) -> i128 {
   proved require counter < @cycle and not @windows.open.has(counter)
 
-  var number = @numbers.nearest(counter)
-  if not @is_restart_due and @last_opened_at is some(time) and @now - time <= @quiet_time {
-    if not @numbers.add(number) { return number }
-  } else {
-    if @last_opened_at is not none { add_one(edit @restart_count) }
-    @is_restart_due = false
-    number = @numbers.start_run(counter)
-  }
-
-  @windows.add(counter, Window { number, opened_at: @now })
-  @last_opened_at = @now
+  is_first_run = @windows.last_opened_at is none
+  if not is_first_run { add_one(edit @restart_count) }
+  @is_restart_due = false
+  number = @numbers.start_run(counter)
+  @windows.open_new(counter, number, @now)
   number
 }
 
@@ -178,7 +197,7 @@ internal spec fn WrappingArbiter.is_numbered_by_nearest(
       and now - last.time <= @quiet_time)
     and not (@windows.open.get(counter) is some(window) and now - window.opened_at <= @skew)
     and not @is_restart_due
-    and @last_opened_at is some(time)
+    and @windows.last_opened_at is some(time)
     and now - time <= @quiet_time
 }
 
@@ -194,7 +213,7 @@ internal spec fn WrappingArbiter.last_copy_on(self, channel: Channel) -> LastCop
   @last_copy.on(channel)
 }
 
-internal spec fn WrappingArbiter.last_opening(self) -> MonotonicTime? { @last_opened_at }
+internal spec fn WrappingArbiter.last_opening(self) -> MonotonicTime? { @windows.last_opened_at }
 
 internal spec fn WrappingArbiter.awaits_restart(self) -> Bool { @is_restart_due }
 
