@@ -177,10 +177,10 @@ fn Windows.close_expired(edit self, now: MonotonicTime, skew: Skew) {
     invariant every other, window in @open { (old @open).get(other) == window }
     invariant every other, window in old @open { @open.has(other) or now - window.opened_at > skew }
 
-    invariant @faults.a.missing + count_missing(@open, :a, now, skew)
-      == old @faults.a.missing + count_missing(old @open, :a, now, skew)
-    invariant @faults.b.missing + count_missing(@open, :b, now, skew)
-      == old @faults.b.missing + count_missing(old @open, :b, now, skew)
+    invariant @faults.a.missing + count_due_windows(@open, :a, now, skew)
+      == old @faults.a.missing + count_due_windows(old @open, :a, now, skew)
+    invariant @faults.b.missing + count_due_windows(@open, :b, now, skew)
+      == old @faults.b.missing + count_due_windows(old @open, :b, now, skew)
 
     has_copy = @open[sequence].has_copy
     if not has_copy.a { add_one(edit @faults.a.missing) }
@@ -203,11 +203,12 @@ spec fn closed_expired(before: Windows, after: Windows, now: MonotonicTime, skew
   })
     and every channel: Channel {
       after.faults.on(channel).missing
-        == before.faults.on(channel).missing + count_missing(before.open, channel, now, skew)
+        == before.faults.on(channel).missing + count_due_windows(before.open, channel, now, skew)
     }
 }
 
-spec fn count_missing(
+// How many open windows have run out by `now` with no copy from the channel.
+spec fn count_due_windows(
   open: Map<u64, Window>,
   channel: Channel,
   now: MonotonicTime,
@@ -296,7 +297,7 @@ pub fn Arbiter.skipped(self) -> u64 {
   @seen.count_in_gaps
 }
 
-// These let proved.stet describe the arbiter's state, without being able to change it.
+// These let the files in proofs/ describe the arbiter's state, without being able to change it.
 
 internal spec fn Arbiter.has_seen(self, sequence: u64) -> Bool { @seen.has(sequence) }
 
@@ -316,5 +317,5 @@ internal spec fn Arbiter.window(self, sequence: u64) -> Window? { @windows.open.
 
 // What advancing to `now` would add to the channel's missing count.
 internal spec fn Arbiter.count_due(self, channel: Channel, now: MonotonicTime) -> Int {
-  count_missing(@windows.open, channel, now, @skew)
+  count_due_windows(@windows.open, channel, now, @skew)
 }

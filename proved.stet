@@ -30,7 +30,9 @@ fn Check.of(self, frame: Frame) -> Validity {
 // `validity` is what the check says of the whole copy, whatever the arbiter may have asked it.
 data Entry {
   channel: Channel,
-  sequence: i128,
+  // Its sequence number, or its full number if the arbiter has a cycle. In that case an unreadable
+  // copy has none, and this is 0.
+  number: i128,
   payload: List<u8>,
   validity: Validity,
   time: MonotonicTime,
@@ -44,7 +46,7 @@ pub type Recording { arbiter: Arbiter, log: List<Entry> }
   claim every j in 0..@log.size {
     every i in 0..j {
       if @log[i].outcome is :deliver and @log[j].outcome is :deliver {
-        @log[i].sequence != @log[j].sequence
+        @log[i].number != @log[j].number
       }
     }
   }
@@ -59,7 +61,7 @@ pub type Recording { arbiter: Arbiter, log: List<Entry> }
   claim every entry in @log {
     if entry.validity is :valid {
       any other in @log {
-        other.sequence == entry.sequence
+        other.number == entry.number
           and (other.outcome is :deliver
             or (other.validity is :damaged and entry.time - other.time > @arbiter.skew))
       }
@@ -71,7 +73,7 @@ pub type Recording { arbiter: Arbiter, log: List<Entry> }
     if alarm.outcome is :disagreement {
       any x in @log {
         any y in @log {
-          contradict(x, y, alarm.sequence) and 0s <= x.time - y.time <= @arbiter.skew
+          contradict(x, y, alarm.number) and 0s <= x.time - y.time <= @arbiter.skew
         }
       }
     }
@@ -87,14 +89,15 @@ pub type Recording { arbiter: Arbiter, log: List<Entry> }
 
   // A channel's missing count is the number of frames whose windows have closed without its copy.
   claim every channel: Channel {
-    @arbiter.counts(channel).missing == count_missing(@log, channel, @arbiter.now, @arbiter.skew)
+    @arbiter.counts(channel).missing
+      == count_missing_frames(@log, channel, @arbiter.now, @arbiter.skew)
   }
 
   // The rest tie the arbiter's state to the log.
   claim every entry in @log {
     entry.time <= @arbiter.now
-      and 0 <= entry.sequence < 1 << 64
-      and (entry.validity is :unreadable or @arbiter.has_seen(u64(entry.sequence)))
+      and 0 <= entry.number < 1 << 64
+      and (entry.validity is :unreadable or @arbiter.has_seen(u64(entry.number)))
   }
 
   claim every sequence: u64 {
@@ -150,7 +153,7 @@ pub fn Recording.receive(
   outcome = @arbiter.receive(channel, frame, now, shown => check.of(shown))
   @log.push(Entry {
     channel,
-    sequence: frame.sequence,
+    number: frame.sequence,
     payload: frame.payload,
     validity: check.of(frame),
     time: now,
@@ -171,8 +174,8 @@ pub proof fn missing_tells_cables_apart(recording: Recording, channel: Channel) 
   // skew after any other copy.
   claim if (every entry in log {
     entry.validity is :unreadable or any own in log {
-      own.channel == channel and own.is_copy_of(entry.sequence) and every other in log {
-        if other.is_copy_of(entry.sequence) { own.time - other.time <= skew }
+      own.channel == channel and own.is_copy_of(entry.number) and every other in log {
+        if other.is_copy_of(entry.number) { own.time - other.time <= skew }
       }
     }
   }) {
@@ -188,7 +191,7 @@ pub proof fn missing_tells_cables_apart(recording: Recording, channel: Channel) 
   }
 
   // Each entry's number is among those that are counted.
-  prove every entry in log { range_list(0, 1 << 64)[entry.sequence] == entry.sequence }
+  prove every entry in log { range_list(0, 1 << 64)[entry.number] == entry.number }
   count_range(
     range_list(0, 1 << 64),
     sequence => is_missing(log, sequence, channel, recording.arbiter.now, skew),
@@ -246,39 +249,44 @@ pub fn add_one_never_panics(count: Int) -> Int {
   next
 }
 
-spec fn Entry.is_copy_of(self, sequence: Int) -> Bool {
-  @sequence == sequence and @validity is not :unreadable
+spec fn Entry.is_copy_of(self, number: Int) -> Bool {
+  @number == number and @validity is not :unreadable
 }
 
-spec fn Entry.is_valid_copy_of(self, sequence: Int) -> Bool {
-  @sequence == sequence and @validity is :valid
+spec fn Entry.is_valid_copy_of(self, number: Int) -> Bool {
+  @number == number and @validity is :valid
 }
 
-spec fn has_closed(log: [Entry], sequence: Int, now: MonotonicTime, skew: Skew) -> Bool {
-  any entry in log { entry.is_copy_of(sequence) and now - entry.time > skew }
+spec fn has_closed(log: [Entry], number: Int, now: MonotonicTime, skew: Skew) -> Bool {
+  any entry in log { entry.is_copy_of(number) and now - entry.time > skew }
 }
 
-spec fn has_copy(log: [Entry], sequence: Int) -> Bool {
-  any entry in log { entry.is_copy_of(sequence) }
+spec fn has_copy(log: [Entry], number: Int) -> Bool {
+  any entry in log { entry.is_copy_of(number) }
 }
 
 // Whether the frame's window has closed, and none of this channel's copies came before it did.
 spec fn is_missing(
   log: [Entry],
-  sequence: Int,
+  number: Int,
   channel: Channel,
   now: MonotonicTime,
   skew: Skew,
 ) -> Bool {
-  has_closed(log, sequence, now, skew) and every entry in log {
-    if entry.is_copy_of(sequence) and entry.channel == channel {
-      has_closed(log, sequence, entry.time, skew)
+  has_closed(log, number, now, skew) and every entry in log {
+    if entry.is_copy_of(number) and entry.channel == channel {
+      has_closed(log, number, entry.time, skew)
     }
   }
 }
 
-spec fn count_missing(log: [Entry], channel: Channel, now: MonotonicTime, skew: Skew) -> Int {
-  range_list(0, 1 << 64).count(sequence => is_missing(log, sequence, channel, now, skew))
+spec fn count_missing_frames(
+  log: [Entry],
+  channel: Channel,
+  now: MonotonicTime,
+  skew: Skew,
+) -> Int {
+  range_list(0, 1 << 64).count(number => is_missing(log, number, channel, now, skew))
 }
 
 spec fn is_skipped(log: [Entry], number: Int) -> Bool {
@@ -287,47 +295,42 @@ spec fn is_skipped(log: [Entry], number: Int) -> Bool {
     and (any higher: u64 { higher > number and has_copy(log, higher) })
 }
 
-spec fn has_valid_copy(log: [Entry], sequence: Int) -> Bool {
-  any entry in log { entry.is_valid_copy_of(sequence) }
+spec fn has_valid_copy(log: [Entry], number: Int) -> Bool {
+  any entry in log { entry.is_valid_copy_of(number) }
 }
 
-spec fn contradict(x: Entry, y: Entry, sequence: Int) -> Bool {
-  x.is_valid_copy_of(sequence)
-    and y.is_valid_copy_of(sequence)
+spec fn contradict(x: Entry, y: Entry, number: Int) -> Bool {
+  x.is_valid_copy_of(number)
+    and y.is_valid_copy_of(number)
     and x.channel != y.channel
     and x.payload != y.payload
 }
 
-spec fn disagrees(log: [Entry], sequence: Int) -> Bool {
+spec fn disagrees(log: [Entry], number: Int) -> Bool {
   any x in log {
-    any y in log { contradict(x, y, sequence) }
+    any y in log { contradict(x, y, number) }
   }
 }
 
 // Whether an open window holds what the log says of its frame.
-spec fn describes(window: Window, log: [Entry], sequence: Int) -> Bool {
-  (any entry in log {
-    entry.is_copy_of(sequence) and entry.time == window.opened_at
-  })
+spec fn describes(window: Window, log: [Entry], number: Int) -> Bool {
+  (any entry in log { entry.is_copy_of(number) and entry.time == window.opened_at })
     and (every entry in log {
-      if entry.is_copy_of(sequence) { entry.time >= window.opened_at }
+      if entry.is_copy_of(number) { entry.time >= window.opened_at }
     })
-    and window.has_copy.a
-      == (any entry in log { entry.is_copy_of(sequence) and entry.channel is :a })
-    and window.has_copy.b
-      == (any entry in log { entry.is_copy_of(sequence) and entry.channel is :b })
+    and window.has_copy.a == (any entry in log { entry.is_copy_of(number) and entry.channel is :a })
+    and window.has_copy.b == (any entry in log { entry.is_copy_of(number) and entry.channel is :b })
     and window.has_valid_copy.a
-      == (any entry in log { entry.is_valid_copy_of(sequence) and entry.channel is :a })
+      == (any entry in log { entry.is_valid_copy_of(number) and entry.channel is :a })
     and window.has_valid_copy.b
-      == (any entry in log { entry.is_valid_copy_of(sequence) and entry.channel is :b })
+      == (any entry in log { entry.is_valid_copy_of(number) and entry.channel is :b })
     and if window.delivered is some(payload) {
       (any entry in log {
-        entry.is_valid_copy_of(sequence) and entry.outcome is :deliver and entry.payload == payload
+        entry.is_valid_copy_of(number) and entry.outcome is :deliver and entry.payload == payload
       })
-        and window.is_mixed == (any entry in log {
-          entry.is_valid_copy_of(sequence) and entry.payload != payload
-        })
+        and window.is_mixed
+          == (any entry in log { entry.is_valid_copy_of(number) and entry.payload != payload })
     } else {
-      not window.is_mixed and not has_valid_copy(log, sequence)
+      not window.is_mixed and not has_valid_copy(log, number)
     }
 }

@@ -26,7 +26,7 @@ pub unique type WrappingArbiter {
   last_copy: PerChannel<LastCopy?> = PerChannel { a: none, b: none },
   restart_count: Int = 0,
   // Whether it has been told of a restart whose run hasn't started yet.
-  is_restart_due: Bool = false,
+  internal readonly awaits_restart: Bool = false,
 }
   claim @numbers.cycle == @cycle and @quiet_time >= @skew
   claim if @windows.last_opened_at is some(time) {
@@ -103,7 +103,7 @@ inline fn WrappingArbiter.assign_number(edit self, channel: Channel, counter: u6
   if @windows.open.get(counter) is some(window) { return window.number }
 
   // 3. A new run.
-  if @is_restart_due or @has_been_quiet() { return @start_run(counter) }
+  if @awaits_restart or @has_been_quiet() { return @start_run(counter) }
 
   // 4. The nearest.
   number = @numbers.nearest(counter)
@@ -129,7 +129,7 @@ fn WrappingArbiter.start_run(edit self, counter: u64) -> i128 {
 
   is_first_run = @windows.last_opened_at is none
   if not is_first_run { add_one(edit @restart_count) }
-  @is_restart_due = false
+  @awaits_restart = false
   number = @numbers.start_run(counter)
   @windows.open_new(counter, number, @now)
   number
@@ -160,7 +160,7 @@ pub fn WrappingArbiter.note_restart(edit self, now: MonotonicTime) fails TimeWen
   // The open windows and each channel's last copy are kept. Otherwise an old frame's second copy,
   // or a stuck driver's repeat, would start the run and be delivered again.
   @advance(now)
-  @is_restart_due = true
+  @awaits_restart = true
 }
 
 // A channel's counts over all the runs, as of the latest time that the arbiter was given.
@@ -196,12 +196,12 @@ internal spec fn WrappingArbiter.is_numbered_by_nearest(
       and last.counter == counter
       and now - last.time <= @quiet_time)
     and not (@windows.open.get(counter) is some(window) and now - window.opened_at <= @skew)
-    and not @is_restart_due
+    and not @awaits_restart
     and @windows.last_opened_at is some(time)
     and now - time <= @quiet_time
 }
 
-// These let proved.stet describe the arbiter's state, without being able to change it.
+// These let the files in proofs/ describe the arbiter's state, without being able to change it.
 
 internal spec fn WrappingArbiter.full_numbers(self) -> FullNumbers { @numbers }
 
@@ -215,12 +215,10 @@ internal spec fn WrappingArbiter.last_copy_on(self, channel: Channel) -> LastCop
 
 internal spec fn WrappingArbiter.last_opening(self) -> MonotonicTime? { @windows.last_opened_at }
 
-internal spec fn WrappingArbiter.awaits_restart(self) -> Bool { @is_restart_due }
-
 internal spec fn WrappingArbiter.open_windows(self) -> [MapEntry<u64, Window>] {
   @windows.open.entry_list()
 }
 
 internal spec fn WrappingArbiter.count_due(self, channel: Channel, now: MonotonicTime) -> Int {
-  count_missing(@windows.open, channel, now, @skew)
+  count_due_windows(@windows.open, channel, now, @skew)
 }

@@ -8,8 +8,8 @@ part of proved
 proof fn missing_after_copy(log: [Entry], entry: Entry, skew: Skew) {
   require every earlier in log { earlier.time <= entry.time }
   claim every channel: Channel {
-    count_missing(log + [entry], channel, entry.time, skew)
-      == count_missing(log, channel, entry.time, skew)
+    count_missing_frames(log + [entry], channel, entry.time, skew)
+      == count_missing_frames(log, channel, entry.time, skew)
   }
 }
 
@@ -17,7 +17,7 @@ proof fn missing_after_copy(log: [Entry], entry: Entry, skew: Skew) {
 proof fn missing_after_wait(recording: Recording, now: MonotonicTime) {
   claim every channel: Channel {
     if now >= recording.arbiter.now {
-      count_missing(recording.log, channel, now, recording.arbiter.skew)
+      count_missing_frames(recording.log, channel, now, recording.arbiter.skew)
         == recording.arbiter.counts(channel).missing + recording.arbiter.count_due(channel, now)
     }
   } by {
@@ -27,7 +27,7 @@ proof fn missing_after_wait(recording: Recording, now: MonotonicTime) {
 
 proof fn missing_on_channel(recording: Recording, channel: Channel, now: MonotonicTime) {
   require now >= recording.arbiter.now
-  claim count_missing(recording.log, channel, now, recording.arbiter.skew)
+  claim count_missing_frames(recording.log, channel, now, recording.arbiter.skew)
     == recording.arbiter.counts(channel).missing + recording.arbiter.count_due(channel, now)
 
   arbiter = recording.arbiter

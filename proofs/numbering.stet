@@ -5,17 +5,18 @@ part of proved
 // This only stands apart from WrappingRecording to keep each proof short.
 pub type Numbering {
   recording: WrappingRecording,
-  // Whether the arbiter has been told of a restart at all, and since the last new frame.
+  // Whether the arbiter has been told of a restart at all.
   was_ever_told: Bool = false,
-  is_told: ProofOnly<Bool> = proof_only(false),
+  // Whether it has been told since the log's last new frame.
+  awaits_restart: ProofOnly<Bool> = proof_only(false),
 }
   // After a restart, every number is higher than all those before it, unless it belongs to an
   // earlier run. By the rules in `receive`, only a repeat or an open window can give it such a one.
   claim every before in @recording.log {
     every after in @recording.log {
       if before.restarts < after.restarts and after.is_numbered() and before.is_numbered() {
-        after.sequence > before.sequence or any earlier in @recording.log {
-          earlier.restarts < after.restarts and earlier.is_copy_of(after.sequence)
+        after.number > before.number or any earlier in @recording.log {
+          earlier.restarts < after.restarts and earlier.is_copy_of(after.number)
         }
       }
     }
@@ -26,33 +27,34 @@ pub type Numbering {
   claim @was_ever_told or every before in @recording.log {
     every after in @recording.log {
       if before.restarts < after.restarts and after.is_numbered() and before.is_numbered() {
-        after.sequence > before.sequence
+        after.number > before.number
           or (after.outcome is :late and any earlier in @recording.log {
             earlier.restarts < after.restarts
               and earlier.channel == after.channel
-              and earlier.is_copy_of(after.sequence)
+              and earlier.is_copy_of(after.number)
           })
       }
     }
   }
 
   // The rest tie the arbiter's state to the log.
-  claim @recording.arbiter.awaits_restart() == @is_told and (@was_ever_told or not @is_told)
+  claim @recording.arbiter.awaits_restart == @awaits_restart
+    and (@was_ever_told or not @awaits_restart)
   claim every entry in @recording.log { entry.restarts <= @recording.arbiter.restarts() }
   claim @recording.arbiter.full_numbers().highest == highest_number(@recording.log)
   claim every entry in @recording.log {
     if entry.is_numbered() and entry.restarts < @recording.arbiter.restarts() {
-      entry.sequence < @recording.arbiter.full_numbers().lowest_in_reach()
-        and entry.sequence < @recording.arbiter.full_numbers().lowest
+      entry.number < @recording.arbiter.full_numbers().lowest_in_reach()
+        and entry.number < @recording.arbiter.full_numbers().lowest
     }
   }
 
   claim every entry in @recording.log {
-    if entry.is_numbered() and entry.sequence < @recording.arbiter.full_numbers().lowest {
+    if entry.is_numbered() and entry.number < @recording.arbiter.full_numbers().lowest {
       any earlier in @recording.log {
         earlier.restarts < @recording.arbiter.restarts()
           and (@was_ever_told or earlier.channel == entry.channel)
-          and earlier.is_copy_of(entry.sequence)
+          and earlier.is_copy_of(entry.number)
       }
     }
   }
@@ -66,7 +68,7 @@ pub type Numbering {
   claim every channel: Channel {
     if @recording.arbiter.last_copy_on(channel) is some(last) {
       previous_copy(@recording.log, channel) is some(entry)
-        and entry.sequence == last.number
+        and entry.number == last.number
         and entry.time == last.time
     } else {
       previous_copy(@recording.log, channel) is none
@@ -76,11 +78,11 @@ pub type Numbering {
   claim if @recording.arbiter.last_opening() is some(time) {
     (every entry in @recording.log {
       entry.validity is :unreadable
-        or any first in @recording.log { first.is_copy_of(entry.sequence) and first.time <= time }
+        or any first in @recording.log { first.is_copy_of(entry.number) and first.time <= time }
     })
       and any last in @recording.log {
         last.is_numbered() and every entry in @recording.log {
-          if entry.is_copy_of(last.sequence) { entry.time >= time }
+          if entry.is_copy_of(last.number) { entry.time >= time }
         }
       }
   }
@@ -107,7 +109,7 @@ pub fn Numbering.note_restart(edit self, now: MonotonicTime) fails TimeWentBack 
 
   @recording.note_restart(now)
   @was_ever_told = true
-  @is_told = proof_only(true)
+  @awaits_restart = proof_only(true)
 }
 
 pub fn Numbering.receive(
@@ -125,7 +127,7 @@ pub fn Numbering.receive(
   // A valid or damaged copy gets its number by the first of the four rules that fits.
   spec repeated = repeated_number(log, channel, frame.sequence, now, cycle, quiet_time)
   spec open = open_number(log, frame.sequence, now, cycle, skew)
-  spec is_run_due = old @is_told or has_been_quiet(log, now, quiet_time)
+  spec is_run_due = old @awaits_restart or has_been_quiet(log, now, quiet_time)
   spec highest = highest_number(log)
   claim if succeeds and result.number is some(number) {
     if repeated is some(earlier) {
@@ -155,11 +157,11 @@ pub fn Numbering.receive(
   // Once it's told, no frame is lost to the old run's numbers. A copy that's neither a repeat nor
   // in an open window is above every frame before it, and is delivered if it's valid.
   claim if succeeds
-      and old @is_told
+      and old @awaits_restart
       and repeated is none
       and open is none
       and result.number is some(number) {
-    (every entry in log { not entry.is_numbered() or entry.sequence < number })
+    (every entry in log { not entry.is_numbered() or entry.number < number })
       and result.outcome == if check.of(frame) is :valid { Outcome.deliver } else { Outcome.bad }
   }
 
@@ -181,7 +183,7 @@ pub fn Numbering.receive(
   }
 
   prove if did_start { is_new }
-  prove after.awaits_restart() == (before.awaits_restart() and not did_start)
+  prove after.awaits_restart == (before.awaits_restart and not did_start)
   prove after.restarts() == before.restarts() + Int(did_start and highest > 0)
   prove if not did_start { after.full_numbers().lowest <= before.full_numbers().lowest }
   prove every counter: u64 {
@@ -193,7 +195,7 @@ pub fn Numbering.receive(
   }
 
   // The wait ends with the first number that the log didn't have.
-  @is_told = proof_only(@is_told and not is_new)
+  @awaits_restart = proof_only(@awaits_restart and not is_new)
   receipt
 }
 
@@ -239,8 +241,8 @@ spec fn repeated_number(
   quiet_time: Duration,
 ) -> Int? {
   previous = try previous_copy(log, channel)
-  if previous.sequence % cycle == counter and now - previous.time <= quiet_time {
-    previous.sequence
+  if previous.number % cycle == counter and now - previous.time <= quiet_time {
+    previous.number
   } else {
     none
   }
@@ -257,9 +259,9 @@ spec fn open_number(
 
   log.first_where(entry => {
     entry.is_numbered()
-      and entry.sequence % cycle == counter
-      and not has_closed(log, entry.sequence, now, skew)
-  })?.sequence
+      and entry.number % cycle == counter
+      and not has_closed(log, entry.number, now, skew)
+  })?.number
 }
 
 // Whether every frame's window opened more than the quiet time ago.
@@ -268,12 +270,12 @@ spec fn has_been_quiet(log: [Entry], now: MonotonicTime, quiet_time: Duration) -
 
   every entry in log {
     entry.validity is :unreadable or any first in log {
-      first.is_copy_of(entry.sequence) and now - first.time > quiet_time
+      first.is_copy_of(entry.number) and now - first.time > quiet_time
     }
   }
 }
 
 spec fn highest_number(log: [Entry]) -> Int {
   last = log.last() else return 0
-  max(highest_number(log[..log.size - 1]), last.sequence)
+  max(highest_number(log[..log.size - 1]), last.number)
 }

@@ -17,7 +17,7 @@ data Traffic {
 }
 
 // README.md's six conditions, for a valid or damaged copy.
-spec fn Twins.is_within_limits(self, channel: Channel, frame: u64, now: MonotonicTime) -> Bool {
+spec fn Twins.meets_conditions(self, channel: Channel, frame: u64, now: MonotonicTime) -> Bool {
   cycle = @wrapping.cycle
   last_new_at = @traffic.last_new_at else return true
   if @traffic.previous.on(channel) is some(previous)
@@ -42,7 +42,7 @@ pub type Twins { plain: Arbiter, wrapping: WrappingArbiter, traffic: ProofOnly<T
 
   // The rest tie the two arbiters' states together.
   claim @wrapping.skew == @plain.skew and @wrapping.now == @plain.now
-  claim @wrapping.last_opening() == @traffic.last_new_at and not @wrapping.awaits_restart()
+  claim @wrapping.last_opening() == @traffic.last_new_at and not @wrapping.awaits_restart
   claim if @traffic.last_new_at is none {
     @traffic.resumed_with == 0 and every frame: u64 { not @plain.has_seen(frame) }
   } else {
@@ -127,7 +127,7 @@ pub fn Twins.receive(
   now: MonotonicTime,
   validity: Validity,
 ) -> (Outcome, Outcome) fails TimeWentBack {
-  proved require validity is :unreadable or @is_within_limits(channel, frame.sequence, now)
+  proved require validity is :unreadable or @meets_conditions(channel, frame.sequence, now)
   claim fails == (now < old @plain.now)
   claim if succeeds { result.0 == result.1 }
 
@@ -155,7 +155,7 @@ pub fn Twins.receive(
     number == frame.sequence + @offset()
   }
 
-  prove not @wrapping.awaits_restart()
+  prove not @wrapping.awaits_restart
   prove (outcome is :late) == (receipt.outcome is :late)
   spec is_new = validity is not :unreadable and not before.plain.has_seen(frame.sequence)
   spec continues = before.traffic.last_new_at is some(time) and now - time <= @wrapping.quiet_time

@@ -1,5 +1,5 @@
 // The rules of the arbiter with a cycle, proved for any traffic at all, as for a Recording. In this
-// log, an entry's `sequence` is the full number that the copy was given.
+// log, an entry's `number` is the full number that the copy was given.
 
 part of proved
 
@@ -8,7 +8,7 @@ pub type WrappingRecording { arbiter: WrappingArbiter, log: List<Entry> }
   claim every j in 0..@log.size {
     every i in 0..j {
       if @log[i].outcome is :deliver and @log[j].outcome is :deliver {
-        @log[i].sequence != @log[j].sequence
+        @log[i].number != @log[j].number
       }
     }
   }
@@ -30,9 +30,9 @@ pub type WrappingRecording { arbiter: WrappingArbiter, log: List<Entry> }
   claim every entry in @log { entry.time <= @arbiter.now }
   claim every entry in @log {
     entry.validity is :unreadable
-      or (0 < entry.sequence <= @arbiter.full_numbers().highest
-        and (entry.sequence < @arbiter.full_numbers().lowest_in_reach()
-          or @arbiter.full_numbers().has(entry.sequence)))
+      or (0 < entry.number <= @arbiter.full_numbers().highest
+        and (entry.number < @arbiter.full_numbers().lowest_in_reach()
+          or @arbiter.full_numbers().has(entry.number)))
   }
 
   claim every number: i128 {
@@ -51,8 +51,8 @@ pub type WrappingRecording { arbiter: WrappingArbiter, log: List<Entry> }
 
   claim every entry in @log {
     entry.validity is :unreadable
-      or has_closed(@log, entry.sequence, @arbiter.now, @arbiter.skew)
-      or @arbiter.window(u64(entry.sequence % @arbiter.cycle))?.number == entry.sequence
+      or has_closed(@log, entry.number, @arbiter.now, @arbiter.skew)
+      or @arbiter.window(u64(entry.number % @arbiter.cycle))?.number == entry.number
   }
 
   claim every channel: Channel {
@@ -113,7 +113,7 @@ pub fn WrappingRecording.receive(
   receipt = @arbiter.receive(channel, frame, now, shown => check.of(shown))
   @log.push(Entry {
     channel,
-    sequence: receipt.number else 0,
+    number: receipt.number else 0,
     payload: frame.payload,
     validity: if frame.sequence < u64(@arbiter.cycle) { check.of(frame) } else { :unreadable },
     time: now,

@@ -47,3 +47,6 @@ done
 
 refused private-field 'bus.cycle = 16'
 refused private-field 'bus.quiet_time = 0s'
+
+# The proofs may read this, but it's no part of what a user sees.
+refused private-field '_ = bus.awaits_restart'

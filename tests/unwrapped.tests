@@ -35,7 +35,8 @@ fn Traffic.is_broken_off(self, now: Int) -> Bool {
     or (@restarts.last() is some(restart) and not @copies.any(it => it.frame == restart.frame))
 }
 
-fn Traffic.is_within_limits(self, next: Arrival) -> Bool {
+// README.md's six conditions, for a valid or damaged copy.
+fn Traffic.meets_conditions(self, next: Arrival) -> Bool {
   newest = @newest() else return true
   if @copies.last_where(it => it.channel == next.channel) is some(previous)
       and next.time - previous.time <= @quiet_time
@@ -97,7 +98,7 @@ fn compare(skew: Few, cycle: Int, seed: u32, has_restarts: Bool) -> Traffic {
     next = Arrival { channel: Channel.all[rng.below(2)], frame: frame[rng.below(6)], time: now }
     validity = [Validity.valid, :valid, :valid, :damaged, :unreadable][rng.below(5)]
     if validity != :unreadable {
-      if not traffic.is_within_limits(next) { continue }
+      if not traffic.meets_conditions(next) { continue }
       traffic.add(next)
     }
 
@@ -113,14 +114,14 @@ fn compare(skew: Few, cycle: Int, seed: u32, has_restarts: Bool) -> Traffic {
   traffic
 }
 
-test "inside the limits, a short counter changes no outcome or count" (skew: Few, seed: u32) {
+test "under the conditions, a short counter changes no outcome or count" (skew: Few, seed: u32) {
   traffic = compare(skew, each(cycles), seed, has_restarts: false)
 
   // The conditions let real traffic through.
   expect traffic.first_copies.size >= 10
 }
 
-test "inside the limits, nor do restarts that the arbiter is told of" (skew: Few, seed: u32) {
+test "under the conditions, nor do restarts that the arbiter is told of" (skew: Few, seed: u32) {
   traffic = compare(skew, each(cycles), seed, has_restarts: true)
   expect traffic.first_copies.size >= 10
   expect traffic.restarts.any(restart => traffic.copies.any(it => it.frame == restart.frame))
