@@ -203,7 +203,7 @@ For a restart that you tell it of, these limits take the place of the one on its
 Which copies are a channel's last and first depends on which are lost. So to keep to the last limit whatever is lost, **have the transmitter use no counter again until more than the quiet time and the lag together have passed.** One that always restarts from 0, wherever its counter had got to, can only be sure of that by waiting so long. Otherwise it risks one frame for each channel.
 
 ## What's proved
-For an `Arbiter`, these hold for any series of copies and waits, with payloads of any size, and any check. proved.stet runs the real arbiter beside a log of its calls, and states the rules in terms of that log.
+For an `Arbiter`, these hold for any series of copies and waits, with payloads of any size, and any check. proofs/plain.stet runs the real arbiter beside a log of its calls, and states the rules in terms of that log.
 - No sequence number is delivered twice, and every delivered copy passed the check.
 - A frame's first valid copy is delivered at once, unless it's late. Unreadable copies never cost a frame, whatever numbers they carry.
 - A valid or damaged copy is late exactly when it comes after its window has closed, and then it isn't delivered.

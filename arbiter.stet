@@ -52,7 +52,7 @@ pub data Counts {
   late: Int = 0,
 }
 
-// The counts only grow here, so that proved.stet can allow this overflow and no other panic.
+// The counts only grow here, so that proofs/no_panic.stet can allow this overflow and no other.
 internal fn add_one(edit count: Int) { count += 1 }
 
 // How far apart the copies of a frame may arrive. Copies exactly that far apart are in time.

@@ -1,8 +1,16 @@
-// The spec's rules, proved for every order of arrival. Nothing here runs, and users can't import
-// it.
+// The package's rules, proved for every order of arrival. Nothing here runs, and users can't import
+// it. The proofs are in proofs/, and are best read in this order:
 //
-// A Recording passes each call on to a real arbiter, and logs what went in and what came out. Its
-// claims hold after any series of calls, and state the rules in terms of that log alone.
+// log.stet        The log of an arbiter's calls, and the terms that the rules use.
+// plain.stet      An Arbiter's rules for delivery, lateness, the alarm and the counts.
+// missing.stet    The lemmas behind the missing counts.
+// wrapping.stet   A WrappingArbiter's rules for delivery, lateness, the alarm and the counts.
+// numbering.stet  Which full number it gives each copy, and when a run starts.
+// unwrapped.stet  That the two arbiters agree, under README.md's six conditions.
+// no_panic.stet   That neither arbiter's `receive` panics.
+//
+// In each, the rules are the claims on the public types and functions. The rest is how they're
+// proved. `stet prove` saves the proofs that took a long search in proofs/found/.
 
 must be proved
 
@@ -12,325 +20,5 @@ import ./arbiter {
 }
 import ./src/full_numbers { FullNumbers }
 
-part proofs/missing, proofs/numbering, proofs/unwrapped, proofs/wrapping
-
-// A function that takes a closure is only proved for the closures that it's passed. So this stands
-// for any application's check, as a table of its answers. The proofs hold for every such table,
-// including one that accepts a frame's first bytes and refuses the whole.
-pub data Check { answers: List<Answer>, otherwise: Validity }
-
-pub data Answer { sequence: u64, payload: List<u8>, validity: Validity }
-
-fn Check.of(self, frame: Frame) -> Validity {
-  @answers.first_where(
-    it => it.sequence == frame.sequence and it.payload == frame.payload
-  )?.validity else @otherwise
-}
-
-// `validity` is what the check says of the whole copy, whatever the arbiter may have asked it.
-data Entry {
-  channel: Channel,
-  // Its sequence number, or its full number if the arbiter has a cycle. In that case an unreadable
-  // copy has none, and this is 0.
-  number: i128,
-  payload: List<u8>,
-  validity: Validity,
-  time: MonotonicTime,
-  outcome: Outcome,
-  // The count of restarts just after this copy, if the arbiter has a cycle.
-  restarts: Int = 0,
-}
-
-pub type Recording { arbiter: Arbiter, log: List<Entry> }
-  // No sequence number is delivered twice.
-  claim every j in 0..@log.size {
-    every i in 0..j {
-      if @log[i].outcome is :deliver and @log[j].outcome is :deliver {
-        @log[i].number != @log[j].number
-      }
-    }
-  }
-
-  // Every delivered copy passed the check.
-  claim every entry in @log {
-    if entry.outcome is :deliver { entry.validity is :valid }
-  }
-
-  // One broken cable loses nothing. However many unreadable copies arrive, with whatever numbers, a
-  // frame that has a valid copy is delivered, unless a damaged copy came too long before that one.
-  claim every entry in @log {
-    if entry.validity is :valid {
-      any other in @log {
-        other.number == entry.number
-          and (other.outcome is :deliver
-            or (other.validity is :damaged and entry.time - other.time > @arbiter.skew))
-      }
-    }
-  }
-
-  // No alarm is false: two valid copies of its frame really differ, and came close together.
-  claim every alarm in @log {
-    if alarm.outcome is :disagreement {
-      any x in @log {
-        any y in @log {
-          contradict(x, y, alarm.number) and 0s <= x.time - y.time <= @arbiter.skew
-        }
-      }
-    }
-  }
-
-  // Each bad copy and each late one is counted, against its own channel.
-  claim every channel: Channel {
-    @arbiter.counts(channel).bad
-        == @log.count(entry => entry.channel == channel and entry.validity is not :valid)
-      and @arbiter.counts(channel).late
-        == @log.count(entry => entry.channel == channel and entry.outcome is :late)
-  }
-
-  // A channel's missing count is the number of frames whose windows have closed without its copy.
-  claim every channel: Channel {
-    @arbiter.counts(channel).missing
-      == count_missing_frames(@log, channel, @arbiter.now, @arbiter.skew)
-  }
-
-  // The rest tie the arbiter's state to the log.
-  claim every entry in @log {
-    entry.time <= @arbiter.now
-      and 0 <= entry.number < 1 << 64
-      and (entry.validity is :unreadable or @arbiter.has_seen(u64(entry.number)))
-  }
-
-  claim every sequence: u64 {
-    if @arbiter.window(sequence) is some(window) {
-      describes(window, @log, sequence)
-    } else {
-      not @arbiter.has_seen(sequence) or has_closed(@log, sequence, @arbiter.now, @arbiter.skew)
-    }
-  }
-
-pub fn Recording.new(skew: Skew) -> Recording { Recording { arbiter: Arbiter.new(skew), log: [] } }
-
-pub fn Recording.advance(edit self, now: MonotonicTime) fails TimeWentBack {
-  proof missing_after_wait(self, now)
-  @arbiter.advance(now)
-}
-
-pub fn Recording.receive(
-  edit self,
-  channel: Channel,
-  frame: Frame,
-  now: MonotonicTime,
-  check: Check,
-) -> Outcome fails TimeWentBack {
-  spec validity = check.of(frame)
-  spec is_late =
-    validity is not :unreadable and has_closed(old @log, frame.sequence, now, old @arbiter.skew)
-
-  claim fails == (now < old @arbiter.now)
-
-  // A copy is late exactly when an earlier copy of its frame came more than the skew before it.
-  claim if succeeds { (result is :late) == is_late }
-
-  // Otherwise, it's bad exactly when it fails the check.
-  claim if succeeds { (result is :bad) == (validity is not :valid and not is_late) }
-
-  // It's delivered exactly when it's in time, and is the frame's first valid copy.
-  claim if succeeds {
-    (result is :deliver)
-      == (validity is :valid and not is_late and not has_valid_copy(old @log, frame.sequence))
-  }
-
-  // It raises the alarm exactly when it's in time, and is the first to show that the channels
-  // differ.
-  claim if succeeds {
-    (result is :disagreement)
-      == (not is_late
-        and disagrees(@log, frame.sequence)
-        and not disagrees(old @log, frame.sequence))
-  }
-
-  proof missing_after_wait(self, now)
-  outcome = @arbiter.receive(channel, frame, now, shown => check.of(shown))
-  @log.push(Entry {
-    channel,
-    number: frame.sequence,
-    payload: frame.payload,
-    validity: check.of(frame),
-    time: now,
-    outcome,
-  })
-
-  proof missing_after_copy(old @log, @log[@log.size - 1], @arbiter.skew)
-  outcome
-}
-
-// Someone will replace a cable, or trust it, by its missing count.
-pub proof fn missing_tells_cables_apart(recording: Recording, channel: Channel) {
-  spec log = recording.log
-  spec skew = recording.arbiter.skew
-  spec missing = recording.arbiter.counts(channel).missing
-
-  // A working cable is never blamed. It's working if each frame has come on it, no more than the
-  // skew after any other copy.
-  claim if (every entry in log {
-    entry.validity is :unreadable or any own in log {
-      own.channel == channel and own.is_copy_of(entry.number) and every other in log {
-        if other.is_copy_of(entry.number) { own.time - other.time <= skew }
-      }
-    }
-  }) {
-    missing == 0
-  }
-
-  // A cable that brings only noise, or nothing, is noticed once any frame has waited out the skew.
-  claim if (every entry in log { entry.channel != channel or entry.validity is :unreadable })
-      and (any entry in log {
-        entry.validity is :valid and recording.arbiter.now - entry.time > skew
-      }) {
-    missing > 0
-  }
-
-  // Each entry's number is among those that are counted.
-  prove every entry in log { range_list(0, 1 << 64)[entry.number] == entry.number }
-  count_range(
-    range_list(0, 1 << 64),
-    sequence => is_missing(log, sequence, channel, recording.arbiter.now, skew),
-  )
-}
-
-pub fn Recording.skipped(self) -> u64 {
-  // It counts each number that no copy has brought, though copies have brought a lower and a
-  // higher.
-  claim result == range_list(0, 1 << 64).count(number => is_skipped(@log, number))
-
-  prove every number: u64 { @arbiter.has_seen(number) == has_copy(@log, number) }
-  prove every number in 0..1 << 64 { @arbiter.is_in_gap(number) == is_skipped(@log, number) }
-  @arbiter.skipped()
-}
-
-// The claims above are about calls that return, so a call that panicked would keep them all. This
-// rules that out for `receive`, unless a count overflows. The arbiter's other calls claim it
-// themselves, but `receive` can't, since an application's own check may panic.
-pub fn receive_never_panics(
-  edit arbiter: Arbiter,
-  channel: Channel,
-  frame: Frame,
-  now: MonotonicTime,
-  check: Check,
-) fails TimeWentBack {
-  // At 16 bytes each, this many gaps would take four petabytes.
-  proved require arbiter.gap_count() < (1 << 48) - 1
-  claim never panics except [add_one]
-
-  _ = arbiter.receive(channel, frame, now, shown => check.of(shown))
-}
-
-// An arbiter with a cycle forgets its old gaps, so this holds however long it has run.
-pub fn wrapping_receive_never_panics(
-  edit arbiter: WrappingArbiter,
-  channel: Channel,
-  frame: Frame,
-  now: MonotonicTime,
-  check: Check,
-) fails TimeWentBack {
-  claim never panics except [add_one]
-
-  _ = arbiter.receive(channel, frame, now, shown => check.of(shown))
-}
-
-// Those claims let off whatever add_one does, so this shows that it only panics at the very top.
-pub fn add_one_never_panics(count: Int) -> Int {
-  require count < Int.max_value()
-  claim result == count + 1
-  claim never panics
-
-  var next = count
-  add_one(edit next)
-  next
-}
-
-spec fn Entry.is_copy_of(self, number: Int) -> Bool {
-  @number == number and @validity is not :unreadable
-}
-
-spec fn Entry.is_valid_copy_of(self, number: Int) -> Bool {
-  @number == number and @validity is :valid
-}
-
-spec fn has_closed(log: [Entry], number: Int, now: MonotonicTime, skew: Skew) -> Bool {
-  any entry in log { entry.is_copy_of(number) and now - entry.time > skew }
-}
-
-spec fn has_copy(log: [Entry], number: Int) -> Bool {
-  any entry in log { entry.is_copy_of(number) }
-}
-
-// Whether the frame's window has closed, and none of this channel's copies came before it did.
-spec fn is_missing(
-  log: [Entry],
-  number: Int,
-  channel: Channel,
-  now: MonotonicTime,
-  skew: Skew,
-) -> Bool {
-  has_closed(log, number, now, skew) and every entry in log {
-    if entry.is_copy_of(number) and entry.channel == channel {
-      has_closed(log, number, entry.time, skew)
-    }
-  }
-}
-
-spec fn count_missing_frames(
-  log: [Entry],
-  channel: Channel,
-  now: MonotonicTime,
-  skew: Skew,
-) -> Int {
-  range_list(0, 1 << 64).count(number => is_missing(log, number, channel, now, skew))
-}
-
-spec fn is_skipped(log: [Entry], number: Int) -> Bool {
-  not has_copy(log, number)
-    and (any lower: u64 { lower < number and has_copy(log, lower) })
-    and (any higher: u64 { higher > number and has_copy(log, higher) })
-}
-
-spec fn has_valid_copy(log: [Entry], number: Int) -> Bool {
-  any entry in log { entry.is_valid_copy_of(number) }
-}
-
-spec fn contradict(x: Entry, y: Entry, number: Int) -> Bool {
-  x.is_valid_copy_of(number)
-    and y.is_valid_copy_of(number)
-    and x.channel != y.channel
-    and x.payload != y.payload
-}
-
-spec fn disagrees(log: [Entry], number: Int) -> Bool {
-  any x in log {
-    any y in log { contradict(x, y, number) }
-  }
-}
-
-// Whether an open window holds what the log says of its frame.
-spec fn describes(window: Window, log: [Entry], number: Int) -> Bool {
-  (any entry in log { entry.is_copy_of(number) and entry.time == window.opened_at })
-    and (every entry in log {
-      if entry.is_copy_of(number) { entry.time >= window.opened_at }
-    })
-    and window.has_copy.a == (any entry in log { entry.is_copy_of(number) and entry.channel is :a })
-    and window.has_copy.b == (any entry in log { entry.is_copy_of(number) and entry.channel is :b })
-    and window.has_valid_copy.a
-      == (any entry in log { entry.is_valid_copy_of(number) and entry.channel is :a })
-    and window.has_valid_copy.b
-      == (any entry in log { entry.is_valid_copy_of(number) and entry.channel is :b })
-    and if window.delivered is some(payload) {
-      (any entry in log {
-        entry.is_valid_copy_of(number) and entry.outcome is :deliver and entry.payload == payload
-      })
-        and window.is_mixed
-          == (any entry in log { entry.is_valid_copy_of(number) and entry.payload != payload })
-    } else {
-      not window.is_mixed and not has_valid_copy(log, number)
-    }
-}
+part proofs/log, proofs/missing, proofs/no_panic, proofs/numbering, proofs/plain, proofs/unwrapped
+part proofs/wrapping

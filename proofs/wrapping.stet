@@ -1,4 +1,4 @@
-// The rules of the arbiter with a cycle, proved for any traffic at all, as for a Recording. In this
+// The rules of the arbiter with a cycle, proved for any traffic at all, as in plain.stet. In this
 // log, an entry's `number` is the full number that the copy was given.
 
 part of proved
