@@ -29,9 +29,11 @@ data Entry {
   restarts: Int = 0,
 }
 
-spec fn Entry.is_copy_of(self, number: Int) -> Bool {
-  @number == number and @validity is not :unreadable
-}
+// Whether the copy belongs to a frame, as a valid or damaged one does. If not, its number means
+// nothing.
+spec fn Entry.is_numbered(self) -> Bool { @validity is not :unreadable }
+
+spec fn Entry.is_copy_of(self, number: Int) -> Bool { @number == number and @is_numbered() }
 
 spec fn Entry.is_valid_copy_of(self, number: Int) -> Bool {
   @number == number and @validity is :valid

@@ -77,8 +77,9 @@ pub type Numbering {
 
   claim if @recording.arbiter.last_opening() is some(time) {
     (every entry in @recording.log {
-      entry.validity is :unreadable
-        or any first in @recording.log { first.is_copy_of(entry.number) and first.time <= time }
+      if entry.is_numbered() {
+        any first in @recording.log { first.is_copy_of(entry.number) and first.time <= time }
+      }
     })
       and any last in @recording.log {
         last.is_numbered() and every entry in @recording.log {
@@ -165,27 +166,39 @@ pub fn Numbering.receive(
       and result.outcome == if check.of(frame) is :valid { Outcome.deliver } else { Outcome.bad }
   }
 
+  // The rules above read the log, and the arbiter reads its own state. These show that the two
+  // agree on the open window and the quiet time.
   proof open_number_is_kept(@recording, frame.sequence, now)
   proof quiet_is_kept(self, now)
+
   spec before = @recording.arbiter
   receipt = @recording.receive(channel, frame, now, check)
-  spec is_new = receipt.number is some(number) and not has_copy(log, number)
   spec after = @recording.arbiter
+  spec is_new = receipt.number is some(number) and not has_copy(log, number)
   spec did_start = receipt.number is not none and starts_run
+
+  // The prover needs the numbering rules one at a time. The first two give a number from the log.
   prove if repeated is some(earlier) and receipt.number is some(number) { number == earlier }
   prove if repeated is none and open is some(earlier) and receipt.number is some(number) {
     number == earlier
   }
 
   prove if repeated is not none or open is not none { not is_new }
+
+  // The third gives one that's clear of the whole log.
   prove if did_start and receipt.number is some(number) {
     highest + cycle <= number < highest + 2 * cycle
   }
 
   prove if did_start { is_new }
+
+  // The rest restore the type's claims. Only the start of a run ends the wait, counts a restart or
+  // raises the lowest number.
   prove after.awaits_restart == (before.awaits_restart and not did_start)
   prove after.restarts() == before.restarts() + Int(did_start and highest > 0)
   prove if not did_start { after.full_numbers().lowest <= before.full_numbers().lowest }
+
+  // Any window but this copy's was open before, and hasn't run out. So none outlasts a quiet time.
   prove every counter: u64 {
     if after.window(counter) is some(window) and window.number != receipt.number {
       before.window(counter) is some(earlier)
@@ -216,8 +229,6 @@ proof fn quiet_is_kept(numbering: Numbering, now: MonotonicTime) {
   claim has_been_quiet(numbering.recording.log, now, arbiter.quiet_time)
     == not (arbiter.last_opening() is some(time) and now - time <= arbiter.quiet_time)
 }
-
-spec fn Entry.is_numbered(self) -> Bool { @validity is not :unreadable }
 
 spec fn previous_copy(log: [Entry], channel: Channel) -> Entry? {
   claim if result is some(entry) {
@@ -269,7 +280,7 @@ spec fn has_been_quiet(log: [Entry], now: MonotonicTime, quiet_time: Duration) -
   opaque
 
   every entry in log {
-    entry.validity is :unreadable or any first in log {
+    not entry.is_numbered() or any first in log {
       first.is_copy_of(entry.number) and now - first.time > quiet_time
     }
   }

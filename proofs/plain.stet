@@ -61,7 +61,7 @@ pub type Recording { arbiter: Arbiter, log: List<Entry> }
   claim every entry in @log {
     entry.time <= @arbiter.now
       and 0 <= entry.number < 1 << 64
-      and (entry.validity is :unreadable or @arbiter.has_seen(u64(entry.number)))
+      and (not entry.is_numbered() or @arbiter.has_seen(u64(entry.number)))
   }
 
   claim every sequence: u64 {
@@ -137,7 +137,7 @@ pub proof fn missing_tells_cables_apart(recording: Recording, channel: Channel) 
   // A working cable is never blamed. It's working if each frame has come on it, no more than the
   // skew after any other copy.
   claim if (every entry in log {
-    entry.validity is :unreadable or any own in log {
+    not entry.is_numbered() or any own in log {
       own.channel == channel and own.is_copy_of(entry.number) and every other in log {
         if other.is_copy_of(entry.number) { own.time - other.time <= skew }
       }
@@ -147,7 +147,7 @@ pub proof fn missing_tells_cables_apart(recording: Recording, channel: Channel) 
   }
 
   // A cable that brings only noise, or nothing, is noticed once any frame has waited out the skew.
-  claim if (every entry in log { entry.channel != channel or entry.validity is :unreadable })
+  claim if (every entry in log { entry.channel != channel or not entry.is_numbered() })
       and (any entry in log {
         entry.validity is :valid and recording.arbiter.now - entry.time > skew
       }) {

@@ -131,8 +131,11 @@ pub fn Twins.receive(
   claim fails == (now < old @plain.now)
   claim if succeeds { result.0 == result.1 }
 
+  // The time that has passed adds the same to both arbiters' missing counts.
   proof same_windows_are_due(self, :a, now)
   proof same_windows_are_due(self, :b, now)
+
+  // Under the conditions, the nearest number is the frame's own.
   proof nearest_is_right(@numbers(), @traffic.newest, frame.sequence)
   spec before = self
   if validity is not :unreadable and now >= @plain.now {
@@ -151,22 +154,32 @@ pub fn Twins.receive(
   outcome = @plain.receive(channel, frame, now, _ => validity)
   proof skipped_changes_alike(before, frame.sequence, @plain.skipped())
   receipt = @wrapping.receive(channel, wrapped, now, _ => validity)
+
+  // The outcomes agree because both arbiters take the copy for the same frame. In the latest run,
+  // its two numbers differ by the offset, and no call has told the arbiter to start another.
   prove if receipt.number is some(number) and frame.sequence >= @traffic.resumed_with {
     number == frame.sequence + @offset()
   }
 
   prove not @wrapping.awaits_restart
   prove (outcome is :late) == (receipt.outcome is :late)
+
+  // The rest show that `skipped()` changes alike, in each of three cases.
   spec is_new = validity is not :unreadable and not before.plain.has_seen(frame.sequence)
   spec continues = before.traffic.last_new_at is some(time) and now - time <= @wrapping.quiet_time
   prove if validity is not :unreadable {
     before.plain.is_skipped_with(frame.sequence, @plain.skipped())
   }
 
+  // A copy that brings no new frame changes neither count.
   prove if not is_new { @plain.skipped() == before.plain.skipped() }
   prove if not is_new { @wrapping.skipped() == before.wrapping.skipped() }
+
+  // Nor does the first frame of a run, since it's the first of all or the next after the newest.
   prove if is_new and not continues { @plain.skipped() == before.plain.skipped() }
   prove if is_new and not continues { @wrapping.skipped() == before.wrapping.skipped() }
+
+  // Any other new frame gets the nearest number, so it opens or fills the same gap in both.
   spec change = before.numbers().change_in_skipped(frame.sequence + before.offset())
   prove if is_new and continues { receipt.number == frame.sequence + before.offset() }
   prove if is_new and continues {

@@ -29,7 +29,7 @@ pub type WrappingRecording { arbiter: WrappingArbiter, log: List<Entry> }
   // The rest tie the arbiter's state to the log.
   claim every entry in @log { entry.time <= @arbiter.now }
   claim every entry in @log {
-    entry.validity is :unreadable
+    not entry.is_numbered()
       or (0 < entry.number <= @arbiter.full_numbers().highest
         and (entry.number < @arbiter.full_numbers().lowest_in_reach()
           or @arbiter.full_numbers().has(entry.number)))
@@ -50,7 +50,7 @@ pub type WrappingRecording { arbiter: WrappingArbiter, log: List<Entry> }
   }
 
   claim every entry in @log {
-    entry.validity is :unreadable
+    not entry.is_numbered()
       or has_closed(@log, entry.number, @arbiter.now, @arbiter.skew)
       or @arbiter.window(u64(entry.number % @arbiter.cycle))?.number == entry.number
   }
