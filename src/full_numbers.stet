@@ -1,19 +1,22 @@
 // The full numbers that an arbiter with a cycle has given out. It only remembers those that a
 // counter can still stand for, so its memory is limited by the cycle.
+//
+// It stores gaps, where SequenceSet stores members. It has to keep the run's ends anyway, since it
+// forgets what's near the lower one. So a frame that comes in order adds nothing to the map, and
+// forgetting is just dropping the first gaps.
 
 must only panic explicitly
 
-import sorted { SortedMap }
 import ../arbiter { Cycle, add_one }
+import ./ranges { Ranges, first_of, last_of }
 
 pub type FullNumbers {
   pub readonly cycle: Cycle,
   // The ends of the latest run, or 0 before the first.
   pub readonly lowest: i128 = 0,
   pub readonly highest: i128 = 0,
-  // The latest run's gaps that are within half a cycle of `highest`. Each one's key is its last
-  // number, and its value is its first.
-  gaps: SortedMap<i128, i128> = SortedMap.new(),
+  // The latest run's gaps that are within half a cycle of `highest`.
+  gaps: Ranges<i128> = Ranges<i128>.new(),
   // How many numbers all the runs have given out, and how many they span from end to end.
   given: Int = 0,
   spanned: i128 = 0,
@@ -21,7 +24,7 @@ pub type FullNumbers {
   claim are_disjoint(@gaps)
   // Filling the lowest number in reach can leave the rest of its gap just out of reach.
   claim every gap in @gaps.entries() {
-    @lowest < gap.value and @lowest_in_reach() - 1 <= gap.key < @highest
+    @lowest < first_of(gap) and @lowest_in_reach() - 1 <= last_of(gap) < @highest
   }
   // Each number moves these by less than two cycles, so they can't overflow before `given` does.
   claim 0 <= @lowest <= @highest <= i128(@given) * (1 << 33)
@@ -62,8 +65,13 @@ pub fn FullNumbers.nearest(self, counter: u64) -> i128 {
   first_with_counter(counter, @cycle, from: @highest - @cycle / 2)
 }
 
+// The prover needs some bound to see that `first_with_counter` can't overflow an i128. Any will do
+// that's out of reach, and the claims on FullNumbers keep the highest number below 2^63 * 2^33.
+const number_ceiling: i128 = 1 << 100
+
+// The lowest number with this counter that's at least `from`.
 fn first_with_counter(counter: u64, cycle: Cycle, from: i128) -> i128 {
-  proved require counter < cycle and -cycle <= from <= 1 << 100
+  proved require counter < cycle and -cycle <= from <= number_ceiling
   claim result.floor_mod(cycle) == counter and from <= result < from + cycle
 
   from + (i128(counter) - from).floor_mod(cycle)
@@ -106,10 +114,13 @@ pub spec fn FullNumbers.change_in_skipped(self, added: Int) -> Int {
 // How many numbers are absent between the ends of a run, over all the runs.
 pub fn FullNumbers.skipped(self) -> i128 { @spanned - @given }
 
-fn add_gap(edit gaps: SortedMap<i128, i128>, first: i128, last: i128) {
+fn add_gap(edit gaps: Ranges<i128>, first: i128, last: i128) {
   require gaps.size < Size.max_items()
   proved require are_disjoint(gaps)
-  proved require every gap in gaps.entries() { first > last or gap.key < first or last < gap.value }
+  proved require every gap in gaps.entries() {
+    first > last or last_of(gap) < first or last < first_of(gap)
+  }
+
   claim are_disjoint(gaps) and gaps.size <= old gaps.size + 1
   claim every number: i128 {
     is_in_gap(gaps, number) == (first <= number <= last or is_in_gap(old gaps, number))
@@ -121,7 +132,7 @@ fn add_gap(edit gaps: SortedMap<i128, i128>, first: i128, last: i128) {
 }
 
 // Returns false if the number wasn't in a gap.
-fn fill_gap(edit gaps: SortedMap<i128, i128>, number: i128) -> Bool {
+fn fill_gap(edit gaps: Ranges<i128>, number: i128) -> Bool {
   proved require are_disjoint(gaps) and gaps.size < 1 << 32
   claim are_disjoint(gaps) and result == is_in_gap(old gaps, number)
   claim every other: i128 {
@@ -130,7 +141,7 @@ fn fill_gap(edit gaps: SortedMap<i128, i128>, number: i128) -> Bool {
 
   var not_below = gaps.iter().at_least(number)
   gap = not_below.next() else return false
-  (first, last) = (gap.value, gap.key)
+  (first, last) = (first_of(gap), last_of(gap))
   if number < first { return false }
 
   _ = gaps.remove(last)
@@ -139,13 +150,13 @@ fn fill_gap(edit gaps: SortedMap<i128, i128>, number: i128) -> Bool {
   true
 }
 
-fn forget_gaps(edit gaps: SortedMap<i128, i128>, below: i128) {
+fn forget_gaps(edit gaps: Ranges<i128>, below: i128) {
   proved require are_disjoint(gaps)
-  claim are_disjoint(gaps) and every gap in gaps.entries() { gap.key >= below }
+  claim are_disjoint(gaps) and every gap in gaps.entries() { last_of(gap) >= below }
   claim every gap in gaps.entries() { (old gaps).entries().has(gap) }
-  claim every gap in (old gaps).entries() { gap.key < below or gaps.entries().has(gap) }
+  claim every gap in (old gaps).entries() { last_of(gap) < below or gaps.entries().has(gap) }
 
-  while gaps.first() is some(gap) and gap.key < below {
+  while gaps.first() is some(gap) and last_of(gap) < below {
     decreases gaps.size
 
     // There's always one to pop. Saying so here lets a user's release see that the loop ends.
@@ -153,14 +164,14 @@ fn forget_gaps(edit gaps: SortedMap<i128, i128>, below: i128) {
   }
 }
 
-spec fn is_in_gap(gaps: SortedMap<i128, i128>, number: Int) -> Bool {
-  any gap in gaps.entries() { gap.value <= number <= gap.key }
+spec fn is_in_gap(gaps: Ranges<i128>, number: Int) -> Bool {
+  any gap in gaps.entries() { first_of(gap) <= number <= last_of(gap) }
 }
 
-spec fn are_disjoint(gaps: SortedMap<i128, i128>) -> Bool {
+spec fn are_disjoint(gaps: Ranges<i128>) -> Bool {
   gaps.is_valid() and every lower in gaps.entries() {
-    lower.value <= lower.key and every higher in gaps.entries() {
-      if lower.key < higher.key { lower.key < higher.value }
+    first_of(lower) <= last_of(lower) and every higher in gaps.entries() {
+      if last_of(lower) < last_of(higher) { last_of(lower) < first_of(higher) }
     }
   }
 }
@@ -171,7 +182,7 @@ proof fn gaps_are_limited(numbers: FullNumbers) {
 
   pigeonhole_in_range(
     numbers.gaps.entries(),
-    gap => gap.key,
+    gap => last_of(gap),
     numbers.lowest_in_reach() - 1,
     numbers.highest,
   )

@@ -1,34 +1,36 @@
-// A set of sequence numbers, kept as runs of consecutive ones. A bus that has carried a billion
-// frames without a gap takes one run.
+// A set of sequence numbers, kept as ranges of consecutive ones. A bus that has carried a billion
+// frames without a gap takes one range.
+//
+// It stores its members, where FullNumbers stores gaps. It never forgets a number, so the ranges
+// alone can say whether it's empty and where its ends are.
 
 must only panic explicitly
 
-import sorted { SortedMap }
+import ./ranges { Ranges, first_of, last_of }
 
 pub type SequenceSet {
-  // Each run's key is its last number, and its value is its first.
-  runs: SortedMap<u64, u64>,
+  ranges: Ranges<u64>,
   // How many numbers between the lowest member and the highest aren't in the set.
   pub readonly count_in_gaps: u64,
 }
-  claim @runs.is_valid()
-  claim every run in @runs.entries() { run.value <= run.key }
-  // The runs have gaps between them.
-  claim every lower in @runs.entries() {
-    every higher in @runs.entries() {
-      if lower.key < higher.key { lower.key + 1 < higher.value }
+  claim @ranges.is_valid()
+  claim every range in @ranges.entries() { first_of(range) <= last_of(range) }
+  // The ranges have gaps between them.
+  claim every lower in @ranges.entries() {
+    every higher in @ranges.entries() {
+      if last_of(lower) < last_of(higher) { last_of(lower) + 1 < first_of(higher) }
     }
   }
   claim @count_in_gaps == range_list(0, 1 << 64).count(number => @is_in_gap(number))
 
 pub spec fn SequenceSet.has(self, number: Int) -> Bool {
-  any run in @runs.entries() { run.value <= number <= run.key }
+  any range in @ranges.entries() { first_of(range) <= number <= last_of(range) }
 }
 
 pub fn SequenceSet.new() -> SequenceSet {
   claim every number: u64 { not result.has(number) }
 
-  SequenceSet { runs: SortedMap.new(), count_in_gaps: 0 }
+  SequenceSet { ranges: Ranges<u64>.new(), count_in_gaps: 0 }
 }
 
 // Returns false if the number was in the set already.
@@ -37,34 +39,36 @@ pub fn SequenceSet.add(edit self, number: u64) -> Bool {
   claim every other: u64 { @has(other) == (other == number or (old self).has(other)) }
   claim (old self).is_count_with(number, @count_in_gaps)
 
-  if @runs.size >= Size.max_items() { too_many_runs(@runs.size) }
+  if @ranges.size >= Size.max_items() { too_many_ranges(@ranges.size) }
   @add_within_limit(number)
 }
 
 // This stands apart because it takes a `require` to prove that the SortedMap doesn't panic.
 fn SequenceSet.add_within_limit(edit self, number: u64) -> Bool {
-  require @runs.size < Size.max_items()
+  require @ranges.size < Size.max_items()
   claim result == not (old self).has(number)
   claim every other: u64 { @has(other) == (other == number or (old self).has(other)) }
   claim (old self).is_count_with(number, @count_in_gaps)
   claim never panics
 
-  // The number's run takes in the one that starts just above it, and the one that ends just below.
-  var last = number, not_below = @runs.iter().at_least(number)
-  if not_below.next() is some(run) {
-    if run.value <= number { return false }
-    if run.value - 1 == number { last = run.key }
+  // The number's range takes in the one that starts just above, and the one that ends just below.
+  var last = number, not_below = @ranges.iter().at_least(number)
+  if not_below.next() is some(range) {
+    if first_of(range) <= number { return false }
+    if first_of(range) - 1 == number { last = last_of(range) }
   }
 
   @count_in_gaps = @count_in_gaps_with(number)
-  first = if number > 0 { @runs.remove(number - 1) else number } else { number }
 
-  // The new run touches none but the one that it replaces.
-  prove every run in @runs.entries() {
-    run.key == last or run.key + 1 < first or last + 1 < run.value
+  // A range that ends just below has that number as its key, and removing it returns its first.
+  first = if number > 0 { @ranges.remove(number - 1) else number } else { number }
+
+  // The new range touches none but the one that it replaces.
+  prove every range in @ranges.entries() {
+    last_of(range) == last or last_of(range) + 1 < first or last + 1 < first_of(range)
   }
 
-  _ = @runs.put(last, first)
+  _ = @ranges.put(last, first)
 
   prove every other: u64 { @has(other) == (other == number or (old self).has(other)) }
   proof count_same(
@@ -76,12 +80,12 @@ fn SequenceSet.add_within_limit(edit self, number: u64) -> Bool {
 }
 
 // Memory runs out long before this. The SortedMap would panic at the same size.
-fn too_many_runs(count: Int) -> never {
-  panic("no room for more than {count} runs of sequence numbers")
+fn too_many_ranges(count: Int) -> never {
+  panic("no room for more than {count} ranges of sequence numbers")
 }
 
-// There's a gap between each run and the next.
-pub spec fn SequenceSet.gap_count(self) -> Int { max(@runs.size - 1, 0) }
+// There's a gap between each range and the next.
+pub spec fn SequenceSet.gap_count(self) -> Int { max(@ranges.size - 1, 0) }
 
 // Whether the number is absent, with a member on each side of it.
 pub spec fn SequenceSet.is_in_gap(self, number: Int) -> Bool {
@@ -108,8 +112,8 @@ fn SequenceSet.count_in_gaps_with(self, added: u64) -> u64 {
   claim result == range_list(0, 1 << 64).count(number => @is_in_gap_with(added, number))
   claim @is_count_with(added, result)
 
-  lowest = @runs.first()?.value else return 0
-  highest = @runs.last()?.key else return 0
+  lowest = first_of(@ranges.first() else return 0)
+  highest = last_of(@ranges.last() else return 0)
   prove @has(lowest) and @has(highest)
 
   // Past either end, it makes a gap of the numbers that it jumps over. Between them, it was in one.
