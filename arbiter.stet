@@ -113,8 +113,6 @@ internal type Windows {
   open: Map<u64, Window> = Map(),
   // The keys of `open`, in the order that they'll close.
   closing_order: Deque<u64> = Deque(),
-  // When the latest window opened, even if it has closed since.
-  last_opened_at: MonotonicTime? = none,
   faults: PerChannel<Counts> = PerChannel { a: Counts {}, b: Counts {} },
 }
   claim is_closing_order(@closing_order.items(), @open)
@@ -136,7 +134,6 @@ fn Windows.open_new(edit self, sequence: u64, number: i128, now: MonotonicTime) 
 
   @open[sequence] = Window { number, opened_at: now }
   @closing_order.push_back(sequence)
-  @last_opened_at = now
 }
 
 // An unreadable copy belongs to no frame, so it's only counted.

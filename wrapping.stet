@@ -23,21 +23,20 @@ pub unique type WrappingArbiter {
   numbers: FullNumbers,
   // No two open windows share a counter, since a copy with that counter would join the first.
   windows: Windows = Windows {},
+  last_opened_at: MonotonicTime? = none,
   last_copy: PerChannel<LastCopy?> = PerChannel { a: none, b: none },
   restart_count: Int = 0,
   // Whether it has been told of a restart whose run hasn't started yet.
   internal readonly awaits_restart: Bool = false,
 }
   claim @numbers.cycle == @cycle and @quiet_time >= @skew
-  claim if @windows.last_opened_at is some(time) {
+  claim if @last_opened_at is some(time) {
     time <= @now and @numbers.highest >= @cycle
   } else {
     @numbers.highest == 0
   }
   claim every _, window in @windows.open {
-    @windows.last_opened_at is some(time)
-      and window.opened_at <= time
-      and @now - window.opened_at <= @skew
+    @last_opened_at is some(time) and window.opened_at <= time and @now - window.opened_at <= @skew
   }
   claim every method {
     @skew == old @skew and @cycle == old @cycle and @quiet_time == old @quiet_time
@@ -91,24 +90,15 @@ pub fn WrappingArbiter.receive(
   Receipt { outcome: @windows.judge(channel, frame, validity, number), number }
 }
 
-// Gives a valid or damaged copy its full number, by the first of README.md's four rules that fits.
-// If that number is new, its window opens. It's `inline` for speed, as `Windows.judge` is.
-inline fn WrappingArbiter.assign_number(edit self, channel: Channel, counter: u64) -> i128 {
-  proved require counter < @cycle
+// README.md's four rules for a copy's full number. The first two find one that it already has.
+type Rule = repeat(i128) | open_window(i128) | new_run | nearest
 
-  // 1. A repeat.
-  if @repeated_number(channel, counter) is some(number) { return number }
-
-  // 2. An open window.
-  if @windows.open.get(counter) is some(window) { return window.number }
-
-  // 3. A new run.
-  if @awaits_restart or @has_been_quiet() { return @start_run(counter) }
-
-  // 4. The nearest.
-  number = @numbers.nearest(counter)
-  if @numbers.add(number) { @windows.open_new(counter, number, @now) }
-  number
+// The first rule that fits a valid or damaged copy.
+fn WrappingArbiter.rule_for(self, channel: Channel, counter: u64) -> Rule {
+  if @repeated_number(channel, counter) is some(number) { return :repeat(number) }
+  if @windows.open.get(counter) is some(window) { return :open_window(window.number) }
+  if @awaits_restart or @has_been_quiet() { return :new_run }
+  :nearest
 }
 
 // The number of the channel's last copy, if a copy with this counter is a repeat of it.
@@ -119,20 +109,34 @@ fn WrappingArbiter.repeated_number(self, channel: Channel, counter: u64) -> i128
 
 // Whether no window has opened within the quiet time. That's so before the first frame too.
 fn WrappingArbiter.has_been_quiet(self) -> Bool {
-  time = @windows.last_opened_at else return true
+  time = @last_opened_at else return true
   @now - time > @quiet_time
 }
 
-// Opens the window of a new run's first frame, and returns its number.
-fn WrappingArbiter.start_run(edit self, counter: u64) -> i128 {
-  proved require counter < @cycle and not @windows.open.has(counter)
+// Gives a valid or damaged copy its full number, and opens a window if that number is new. It's
+// `inline` for speed, as `Windows.judge` is.
+inline fn WrappingArbiter.assign_number(edit self, channel: Channel, counter: u64) -> i128 {
+  proved require counter < @cycle
 
-  is_first_run = @windows.last_opened_at is none
-  if not is_first_run { add_one(edit @restart_count) }
-  @awaits_restart = false
-  number = @numbers.start_run(counter)
-  @windows.open_new(counter, number, @now)
-  number
+  new_number = match @rule_for(channel, counter) {
+    :repeat(number) | :open_window(number) => return number
+    :new_run => {
+      is_restart = @last_opened_at is not none
+      if is_restart { add_one(edit @restart_count) }
+      @awaits_restart = false
+      @numbers.start_run(counter)
+    }
+    :nearest => {
+      number = @numbers.nearest(counter)
+      is_new = @numbers.add(number)
+      if not is_new { return number }
+      number
+    }
+  }
+
+  @windows.open_new(counter, new_number, @now)
+  @last_opened_at = @now
+  new_number
 }
 
 // As `Arbiter.advance`.
@@ -197,7 +201,7 @@ internal spec fn WrappingArbiter.is_numbered_by_nearest(
       and now - last.time <= @quiet_time)
     and not (@windows.open.get(counter) is some(window) and now - window.opened_at <= @skew)
     and not @awaits_restart
-    and @windows.last_opened_at is some(time)
+    and @last_opened_at is some(time)
     and now - time <= @quiet_time
 }
 
@@ -213,7 +217,7 @@ internal spec fn WrappingArbiter.last_copy_on(self, channel: Channel) -> LastCop
   @last_copy.on(channel)
 }
 
-internal spec fn WrappingArbiter.last_opening(self) -> MonotonicTime? { @windows.last_opened_at }
+internal spec fn WrappingArbiter.last_opening(self) -> MonotonicTime? { @last_opened_at }
 
 internal spec fn WrappingArbiter.open_windows(self) -> [MapEntry<u64, Window>] {
   @windows.open.entry_list()
