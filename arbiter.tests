@@ -1,7 +1,6 @@
 import sim
 import tasks
-
-fn at(time: Duration) -> MonotonicTime { MonotonicTime.distant_past() + 1h + time }
+import ./tests/helpers/common { Checker, at }
 
 fn Arbiter.good(
   edit self,
@@ -222,11 +221,6 @@ test "a negative skew is refused, by a panic" {
   expect skew_of_new_arbiter(0s) == 0s
   sim.allow_panics(1)
   expect skew_of_new_arbiter(each(-1us, -5ms, -24h)) fails tasks.StopReport { reason: :panic, .. }
-}
-
-// A check can't edit a counter, so this one calls a port, whose calls a test can list.
-port Checker {
-  verdict(sequence: u64) readonly -> Validity
 }
 
 test "the check is called once for each copy, even one that's late or refused for its time" {

@@ -1,6 +1,7 @@
 // Compares the arbiter with a slow model that's written from the spec's words. The model remembers
 // every copy, and works out each answer afresh from that history.
 import arbiter { Arbiter, Channel, Counts, Frame, Outcome, TimeWentBack, Validity }
+import ./helpers/common { at }
 
 // The ranges are small so that copies often share a frame, a payload or an instant.
 type Few = Int where 0 <= it <= 3
@@ -77,27 +78,25 @@ fn Model.skipped(self) -> Int {
   highest - lowest + 1 - Set.of(brought).size
 }
 
-pub fn clock(time: Int) -> MonotonicTime { MonotonicTime.distant_past() + 1h + time * 1us }
-
 fn give(edit bus: Arbiter, sent: Drawn, time: Int) -> Outcome {
   frame = Frame { sequence: u64(sent.sequence), payload: sent.payload.text }
-  bus.receive(sent.channel, frame, clock(time), _ => sent.validity)
+  bus.receive(sent.channel, frame, at(time * 1us), _ => sent.validity)
 }
 
 fn compare(skew: Few, steps: [Step]) {
   var bus = Arbiter.new(skew * 1us), model = Model { skew }
-  bus.advance(clock(0))
+  bus.advance(at(0us))
   for step in steps {
     match step {
       :arrive(-1, sent) => expect give(edit bus, sent, model.now - 1) fails TimeWentBack { .. }
-      :wait(-1) => expect bus.advance(clock(model.now - 1)) fails TimeWentBack { .. }
+      :wait(-1) => expect bus.advance(at((model.now - 1) * 1us)) fails TimeWentBack { .. }
       :arrive(pause, sent) => {
         model.now += pause
         expect give(edit bus, sent, model.now) == model.receive(sent.sent())
       }
       :wait(pause) => {
         model.now += pause
-        bus.advance(clock(model.now))
+        bus.advance(at(model.now * 1us))
       }
     }
 

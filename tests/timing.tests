@@ -2,7 +2,8 @@
 // how far a copy can lag. This holds them to their promise. Times are in milliseconds.
 import arbiter { Channel, Validity, WrappingArbiter }
 import random
-import ./wrapping { at, give, got }
+import ./helpers/common { at }
+import ./helpers/wrapping { give, got }
 
 // `half_cycle_time` is the least that the transmitter takes to send half a cycle.
 data Setup { skew: Int, cycle: Int, half_cycle_time: Int, quiet_time: Int, lag: Int }
@@ -117,7 +118,7 @@ test "a restart that's told once the lag has passed works with both channels, or
   channels: List<Channel> = each([:a, :b], [:a], [:b])
   var bus = WrappingArbiter.new(2ms, 256, 100ms)
   for (counter, sent, number) in [(9, 0, 265), (0, 5, 768)] {
-    if sent > 0 { bus.note_restart(at(3)) }
+    if sent > 0 { bus.note_restart(at(3ms)) }
     for index, channel in channels {
       time = if channel == :a { sent } else { sent + 2 }
       expect give(edit bus, channel, counter, time)
@@ -133,7 +134,7 @@ test "a restart has to outlast the lag and the skew, or a new frame can join an 
   (silence, receipt) = each((5, got(:deliver, 512)), (4, got(:disagreement, 256)))
   var bus = setup.new_arbiter()
   expect give(edit bus, :b, 0, 2) == got(:deliver, 256)
-  bus.note_restart(at(3))
+  bus.note_restart(at(3ms))
   expect give(edit bus, :a, 0, silence, payload: "no") == receipt
   expect setup.allows_told_restart(silence) == (receipt.outcome == :deliver)
 }
@@ -276,7 +277,7 @@ fn expect_promise_kept(setup: Setup, frames: [Sent], arrivals: [Arrival]) {
   for it in arrivals {
     // Within one instant, a call comes after the old frames' copies and before the new ones'.
     while calls.first() is some(call) and call <= (it.time, it.frame) {
-      bus.note_restart(at(call.0))
+      bus.note_restart(at(call.0 * 1ms))
       calls.pop_front()
     }
 

@@ -3,7 +3,7 @@
 // Nor does a restart that the arbiter is told of, where the whole numbers just carry on.
 import arbiter { Arbiter, Channel, Frame, Validity, WrappingArbiter }
 import random
-import ./model { clock }
+import ./helpers/common { at }
 
 data Arrival { channel: Channel, frame: Int, time: Int }
 
@@ -81,8 +81,8 @@ fn compare(skew: Few, cycle: Int, seed: u32, has_restarts: Bool) -> Traffic {
     newest = traffic.newest() else start
     if has_restarts and traffic.newest() is not none and rng.below(15) == 0 {
       traffic.restarts.push(Restart { frame: newest + 1, counter: rng.below(cycle) })
-      wrapping.note_restart(clock(now))
-      plain.advance(clock(now))
+      wrapping.note_restart(at(now * 1us))
+      plain.advance(at(now * 1us))
     }
 
     edge = cycle / 2 + rng.below(3) - 1
@@ -105,8 +105,8 @@ fn compare(skew: Few, cycle: Int, seed: u32, has_restarts: Bool) -> Traffic {
     payload = [u8(rng.below(2))]
     whole = Frame { sequence: u64(next.frame), payload }
     wrapped = Frame { sequence: u64(traffic.counter(next.frame)), payload }
-    expect wrapping.receive(next.channel, wrapped, clock(now), _ => validity).outcome
-      == plain.receive(next.channel, whole, clock(now), _ => validity)
+    expect wrapping.receive(next.channel, wrapped, at(now * 1us), _ => validity).outcome
+      == plain.receive(next.channel, whole, at(now * 1us), _ => validity)
     for channel in Channel.all { expect wrapping.counts(channel) == plain.counts(channel) }
     expect wrapping.skipped() == plain.skipped()
   }

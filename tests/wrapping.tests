@@ -1,24 +1,9 @@
 // Cases for the arbiter with a cycle. Times are in milliseconds.
-import arbiter { Channel, Counts, Frame, Outcome, Receipt, TimeWentBack, Validity, WrappingArbiter }
+import arbiter { Counts, Frame, Outcome, TimeWentBack, Validity, WrappingArbiter }
 import sim
 import tasks
-
-pub fn at(time: Int) -> MonotonicTime { MonotonicTime.distant_past() + 1h + time * 1ms }
-
-pub fn new_bus(cycle: Int = 256) -> WrappingArbiter { WrappingArbiter.new(2ms, cycle, 100ms) }
-
-pub fn give(
-  edit bus: WrappingArbiter,
-  channel: Channel,
-  counter: Int,
-  time: Int,
-  validity: Validity = :valid,
-  payload: Str = "go",
-) -> Receipt {
-  bus.receive(channel, Frame { sequence: u64(counter), payload }, at(time), _ => validity)
-}
-
-pub fn got(outcome: Outcome, number: i128?) -> Receipt { Receipt { outcome, number } }
+import ./helpers/common { Checker, at }
+import ./helpers/wrapping { give, got, new_bus }
 
 test "numbers carry on when the counter wraps" {
   var bus = new_bus()
@@ -78,7 +63,7 @@ test "a run starts when no window has opened for more than the quiet time" {
   expect give(edit bus, :b, 0, 110) == got(:late, 256)
   expect give(edit bus, :a, 0, 111) == got(:deliver, 768)
   expect give(edit bus, :b, 1, 112) == got(:deliver, 769)
-  bus.advance(at(120))
+  bus.advance(at(120ms))
   expect bus.restarts() == 1 and bus.skipped() == 0
   expect bus.counts(:a) == Counts { missing: 1 }
   expect bus.counts(:b) == Counts { missing: 3, bad: 1, late: 1 }
@@ -94,7 +79,7 @@ test "a copy joins its open window, even from more than half a cycle behind" {
     expect give(edit bus, :b, counter, 2) == got(:duplicate, 16 + counter)
   }
 
-  bus.advance(at(10))
+  bus.advance(at(10ms))
   expect bus.counts(:a) == Counts {} and bus.counts(:b) == Counts {}
   expect bus.restarts() == 0 and bus.skipped() == 0
 }
@@ -159,18 +144,13 @@ test "with no skew and no quiet time, the next instant starts a run" {
   expect bus.restarts() == 1 and bus.skipped() == 0 and bus.counts(:b) == Counts { missing: 1 }
 }
 
-// A check can't edit a counter, so this one calls a port, whose calls a test can list.
-port Checker {
-  verdict(sequence: u64) readonly -> Validity
-}
-
 test "the check is called once for each copy, and sees the counter as it came" {
   var bus = new_bus()
   sequence = each(u64(7), 256, u64.max_value())
   for index, time in [0, 1, 50, 0] {
     Checker.verdict.answer_next(:valid)
     frame = Frame { sequence, payload: "go" }
-    _ = bus.receive(:a, frame, at(time), it => Checker.verdict(it.sequence)) catch _ {
+    _ = bus.receive(:a, frame, at(time * 1ms), it => Checker.verdict(it.sequence)) catch _ {
       expect index == 3
     }
 
@@ -188,7 +168,7 @@ test "a copy that lags by more than the skew is late, and can't raise the alarm"
   var bus = WrappingArbiter.new(skew, 256, 100ms)
   expect give(edit bus, :a, 0, 0) == got(:deliver, 256)
   expect give(edit bus, :b, 0, 10, payload: "no") == got(outcome, 256) and bus.counts(:b) == counts
-  bus.advance(at(30))
+  bus.advance(at(30ms))
   expect bus.counts(:a) == Counts {} and bus.counts(:b) == counts
 }
 
@@ -197,7 +177,7 @@ test "after a timestamp far ahead, copies given again at that time only last for
   far_ahead = 3_600_000
   expect give(edit bus, :b, 0, far_ahead, :unreadable) == got(:bad, none)
   expect give(edit bus, :a, 0, 1) fails TimeWentBack { .. }
-  expect bus.now == at(far_ahead)
+  expect bus.now == at(far_ahead * 1ms)
   for counter in 0..256 {
     expect give(edit bus, :a, counter, far_ahead) == got(:deliver, 256 + counter)
   }

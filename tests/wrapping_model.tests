@@ -3,7 +3,8 @@
 // arbiter.
 import arbiter { Channel, Frame, Receipt, TimeWentBack, Validity, WrappingArbiter }
 import random
-import ./model { Arrival, Model, Payload, Sent, clock }
+import ./helpers/common { at }
+import ./model { Model, Payload, Sent }
 
 data WrappingModel {
   cycle: Int,
@@ -78,23 +79,25 @@ fn compare(settings: Settings, steps: [Step]) {
   quiet_time = Int(skew) + quiet_past_skew
   var bus = WrappingArbiter.new(skew * 1us, cycle, quiet_time * 1us)
   var model = WrappingModel { cycle, quiet_time, plain: Model { skew } }
-  bus.advance(clock(0))
+  bus.advance(at(0us))
   for step in steps {
     match step {
-      :wait(-1) => expect bus.advance(clock(model.plain.now - 1)) fails TimeWentBack { .. }
+      :wait(-1) => expect bus.advance(at((model.plain.now - 1) * 1us)) fails TimeWentBack { .. }
       :wait(pause) => {
         model.plain.now += pause
-        bus.advance(clock(model.plain.now))
+        bus.advance(at(model.plain.now * 1us))
       }
-      :tell(-1) => expect bus.note_restart(clock(model.plain.now - 1)) fails TimeWentBack { .. }
+      :tell(-1) => expect bus.note_restart(at((model.plain.now - 1) * 1us)) fails TimeWentBack {
+        ..,
+      }
       :tell(pause) => {
         model.plain.now += pause
         model.note_restart()
-        bus.note_restart(clock(model.plain.now))
+        bus.note_restart(at(model.plain.now * 1us))
       }
       :arrive(pause, channel, counter, payload, validity) => {
         frame = Frame { sequence: u64(counter), payload: payload.text }
-        now = clock(model.plain.now + pause)
+        now = at((model.plain.now + pause) * 1us)
         if pause < 0 {
           expect bus.receive(channel, frame, now, _ => validity) fails TimeWentBack { .. }
         } else {
