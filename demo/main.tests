@@ -159,13 +159,14 @@ test "a first frame numbered 0 is acted on" {
   expect brake.on_copy(:a, encode(0, "release"), Clock.monotonic()) == "frame 0 delivered: release"
 }
 
-data Arrival { channel: Channel, sequence: u64, is_garbled: Bool, wait: u8 }
+// The next copy of a frame to arrive, and the wait before it.
+data Step { channel: Channel, sequence: u64, is_garbled: Bool, wait: u8 }
 
 test "in any order, just the good commands that are the newest so far are acted on" (
-  arrivals: [Arrival],
+  steps: [Step],
 ) {
   var brake = Controller {}, now = Clock.monotonic(), good = List<u64>()
-  for it in arrivals {
+  for it in steps {
     now += Int(it.wait) * 20us
     wire = with_burst(encode(it.sequence, "go"), 0, if it.is_garbled { 1 } else { 0 })
     is_newest = not it.is_garbled and good.all(earlier => earlier < it.sequence)

@@ -1,86 +1,16 @@
-// Compares the arbiter with a slow model that's written from the spec's words. The model remembers
-// every copy, and works out each answer afresh from that history.
-import arbiter { Arbiter, Channel, Counts, Frame, Outcome, TimeWentBack, Validity }
-import ./helpers/common { at }
+// Compares the arbiter with the slow model in helpers/model.tests.
+import arbiter { Arbiter, Channel, Frame, Outcome, TimeWentBack, Validity }
+import ./helpers/common { Arrival, Payload, at }
+import ./helpers/model { Model }
 
 // The ranges are small so that copies often share a frame, a payload or an instant.
 type Few = Int where 0 <= it <= 3
 type Pause = Int where -1 <= it <= 2
+type Step = arrive(Pause, Channel, Few, Payload, Validity) | wait(Pause)
 
-pub table Payload | text: Str {
-  go              | "go"
-  no              | "no"
-  empty           | ""
-}
-
-data Drawn { channel: Channel, sequence: Few, payload: Payload, validity: Validity }
-type Step = arrive(Pause, Drawn) | wait(Pause)
-
-pub data Sent { channel: Channel, sequence: Int, payload: Payload, validity: Validity }
-
-fn Drawn.sent(self) -> Sent {
-  Sent { channel: @channel, sequence: @sequence, payload: @payload, validity: @validity }
-}
-
-pub data Arrival { sent: Sent, time: Int }
-pub data Model { skew: Int, now: Int = 0, history: List<Arrival> = [] }
-
-pub fn Model.copies(self, sequence: Int) -> List<Arrival> {
-  @history.filter(it => it.sent.sequence == sequence and it.sent.validity != :unreadable)
-}
-
-pub fn Model.is_closed(self, sequence: Int, time: Int) -> Bool {
-  @copies(sequence).any(earlier => time - earlier.time > @skew)
-}
-
-fn Model.copies_in_time(self, sequence: Int) -> List<Sent> {
-  @copies(sequence).filter(it => not @is_closed(sequence, it.time)).map(it => it.sent)
-}
-
-fn Model.valid_copies(self, sequence: Int) -> List<Sent> {
-  @copies_in_time(sequence).filter(sent => sent.validity == :valid)
-}
-
-fn Model.disagrees(self, sequence: Int) -> Bool {
-  valid = @valid_copies(sequence)
-  valid.any(x => valid.any(y => x.channel != y.channel and x.payload != y.payload))
-}
-
-fn Model.is_late(self, arrival: Arrival) -> Bool {
-  arrival.sent.validity != :unreadable and @is_closed(arrival.sent.sequence, arrival.time)
-}
-
-pub fn Model.receive(edit self, sent: Sent) -> Outcome {
-  disagreed = @disagrees(sent.sequence)
-  arrival = Arrival { sent, time: @now }
-  @history.push(arrival)
-  if @is_late(arrival) { return :late }
-  if sent.validity != :valid { return :bad }
-  if @valid_copies(sent.sequence).size == 1 { return :deliver }
-  if @disagrees(sent.sequence) and not disagreed { :disagreement } else { :duplicate }
-}
-
-pub fn Model.counts(self, channel: Channel) -> Counts {
-  own = @history.filter(it => it.sent.channel == channel)
-  Counts {
-    missing: Set.of(@history.map(it => it.sent.sequence)).count(sequence => {
-      @is_closed(sequence, @now) and @copies_in_time(sequence).all(sent => sent.channel != channel)
-    }),
-    bad: own.count(it => it.sent.validity != :valid),
-    late: own.count(it => @is_late(it)),
-  }
-}
-
-fn Model.skipped(self) -> Int {
-  brought = @history.filter(it => it.sent.validity != :unreadable).map(it => it.sent.sequence)
-  lowest = brought.min() else return 0
-  highest = brought.max() else return 0
-  highest - lowest + 1 - Set.of(brought).size
-}
-
-fn give(edit bus: Arbiter, sent: Drawn, time: Int) -> Outcome {
-  frame = Frame { sequence: u64(sent.sequence), payload: sent.payload.text }
-  bus.receive(sent.channel, frame, at(time * 1us), _ => sent.validity)
+fn give(edit bus: Arbiter, arrival: Arrival) -> Outcome {
+  frame = Frame { sequence: u64(arrival.frame), payload: arrival.payload.text }
+  bus.receive(arrival.channel, frame, at(arrival.time * 1us), _ => arrival.validity)
 }
 
 fn compare(skew: Few, steps: [Step]) {
@@ -88,12 +18,15 @@ fn compare(skew: Few, steps: [Step]) {
   bus.advance(at(0us))
   for step in steps {
     match step {
-      :arrive(-1, sent) => expect give(edit bus, sent, model.now - 1) fails TimeWentBack { .. }
-      :wait(-1) => expect bus.advance(at((model.now - 1) * 1us)) fails TimeWentBack { .. }
-      :arrive(pause, sent) => {
-        model.now += pause
-        expect give(edit bus, sent, model.now) == model.receive(sent.sent())
+      :arrive(pause, channel, frame, payload, validity) => {
+        arrival = Arrival { channel, frame, time: model.now + pause, validity, payload }
+        if pause < 0 {
+          expect give(edit bus, arrival) fails TimeWentBack { .. }
+        } else {
+          expect give(edit bus, arrival) == model.receive(arrival)
+        }
       }
+      :wait(-1) => expect bus.advance(at((model.now - 1) * 1us)) fails TimeWentBack { .. }
       :wait(pause) => {
         model.now += pause
         bus.advance(at(model.now * 1us))
@@ -115,8 +48,7 @@ test "every way for three copies of a frame to arrive matches the model" {
   for channel in Channel.all {
     for validity in Validity.all {
       for payload in Payload.all {
-        sent = Drawn { channel, sequence: 1, payload, validity }
-        for pause in 0..=1 { choices.push(:arrive(pause, sent)) }
+        for pause in 0..=1 { choices.push(:arrive(pause, channel, 1, payload, validity)) }
       }
     }
   }

@@ -2,7 +2,7 @@
 // how far a copy can lag. This holds them to their promise. Times are in milliseconds.
 import arbiter { Channel, Validity, WrappingArbiter }
 import random
-import ./helpers/common { at }
+import ./helpers/common { Arrival, at }
 import ./helpers/wrapping { give, got }
 
 // `half_cycle_time` is the least that the transmitter takes to send half a cycle.
@@ -23,15 +23,12 @@ fn Setup.allows_call(self, wait: Int) -> Bool { wait >= @lag }
 
 fn Setup.allows_told_restart(self, silence: Int) -> Bool { silence > @lag + @skew }
 
-// `frame` is its place among all that the transmitter has sent, through every restart.
-data Arrival { frame: Int, counter: Int, channel: Channel, time: Int, validity: Validity = :valid }
-
 // Returns how many frames are the newest so far when they first arrive, and yet are ignored by a
 // controller that acts on rising numbers.
-fn count_ignored(setup: Setup, arrivals: [Arrival]) -> Int {
+fn count_ignored(setup: Setup, arrivals: [Arrival], counter_of: fn(Int) -> Int) -> Int {
   var bus = setup.new_arbiter(), newest_frame = -1, newest_number: i128 = 0, ignored = 0
   for it in arrivals.sorted_by(it => it.time) {
-    receipt = give(edit bus, it.channel, it.counter, it.time, it.validity)
+    receipt = give(edit bus, it.channel, counter_of(it.frame), it.time, it.validity)
     number = receipt.number else continue
     is_acted_on = receipt.outcome == :deliver and number > newest_number
     if is_acted_on { newest_number = number }
@@ -47,41 +44,28 @@ test "the limits allow just the restarts that cost nothing when b brings the las
   silence = each(101, 102, 103)
   var arrivals = List<Arrival>()
   for frame in 0..21_000 {
-    (counter, sent) = if frame < 100 {
-      (20_000 + frame, frame)
-    } else {
-      (frame - 100, frame - 1 + silence)
-    }
-
-    if frame != 99 {
-      arrivals.push(Arrival { frame, counter, channel: :a, time: sent })
-    }
-
-    arrivals.push(Arrival { frame, counter, channel: :b, time: sent + 2 })
+    sent = if frame < 100 { frame } else { frame - 1 + silence }
+    if frame != 99 { arrivals.push(Arrival { frame, channel: :a, time: sent }) }
+    arrivals.push(Arrival { frame, channel: :b, time: sent + 2 })
   }
 
-  expect count_ignored(setup, arrivals)
-    == if setup.allows_untold_restart(silence) { 0 } else { 20_100 }
+  expect count_ignored(setup, arrivals, frame => if frame < 100 {
+    20_000 + frame
+  } else {
+    frame - 100
+  }) == if setup.allows_untold_restart(silence) { 0 } else { 20_100 }
 }
 
 test "the limits allow just the quiet times that get through any outage after b has lagged" {
   quiet_time = each(87, 88, 100)
   setup = Setup { skew: 2, cycle: 256, half_cycle_time: 128, quiet_time, lag: 40 }
-  from_b = List.filled_by(501, frame => Arrival {
-    frame,
-    counter: frame % 256,
-    channel: :b,
-    time: frame + 40,
-  })
-
+  from_b = List.filled_by(501, frame => Arrival { frame, channel: :b, time: frame + 40 })
   var worst = 0
   for first in 620..=650 {
     var arrivals = copy from_b
-    for frame in first..700 {
-      arrivals.push(Arrival { frame, counter: frame % 256, channel: :a, time: frame })
-    }
+    for frame in first..700 { arrivals.push(Arrival { frame, channel: :a, time: frame }) }
 
-    worst = max(worst, count_ignored(setup, arrivals))
+    worst = max(worst, count_ignored(setup, arrivals, frame => frame % 256))
   }
 
   expect (worst == 0) == setup.is_allowed()
@@ -141,7 +125,8 @@ test "a restart has to outlast the lag and the skew, or a new frame can join an 
 
 // The rest draws whole buses that go right up to the limits, and loses their copies at random.
 
-// If the arbiter is told of a restart just before this frame, `told_at` says when.
+// A frame as the transmitter sends it. An Arrival's `frame` is its place among all of these. If the
+// arbiter is told of a restart just before it, `told_at` says when.
 data Sent { counter: Int, time: Int, told_at: Int? = none }
 
 fn draw_setup(edit rng: random.Rng, cycle: Int) -> Setup {
@@ -219,7 +204,6 @@ fn draw_arrivals(edit rng: random.Rng, setup: Setup, frames: [Sent]) -> List<Arr
       for _ in 0..[0, 1, 1, 1, 1, 2][rng.below(6)] {
         arrivals.push(Arrival {
           frame,
-          counter: sent.counter,
           channel,
           time: sent.time + [0, setup.lag, rng.below(setup.lag + 1)][rng.below(3)],
           validity: [Validity.valid, :valid, :valid, :damaged, :unreadable][rng.below(5)],
@@ -249,13 +233,13 @@ fn stick_b(edit rng: random.Rng, setup: Setup, edit arrivals: List<Arrival>) {
 
 // Leaves out each copy that has the counter of its channel's last, within the quiet time, and is of
 // another frame. README.md's limits rule those out.
-fn without_false_repeats(setup: Setup, arrivals: [Arrival]) -> List<Arrival> {
+fn without_false_repeats(setup: Setup, frames: [Sent], arrivals: [Arrival]) -> List<Arrival> {
   var kept = List<Arrival>()
   for next in arrivals {
     is_false_repeat = kept.last_where(
       it => it.channel == next.channel and it.validity != :unreadable
     ) is some(last)
-      and last.counter == next.counter
+      and frames[last.frame].counter == frames[next.frame].counter
       and next.time - last.time <= setup.quiet_time
       and last.frame != next.frame
     if not is_false_repeat { kept.push(next) }
@@ -281,7 +265,7 @@ fn expect_promise_kept(setup: Setup, frames: [Sent], arrivals: [Arrival]) {
       calls.pop_front()
     }
 
-    receipt = give(edit bus, it.channel, it.counter, it.time, it.validity)
+    receipt = give(edit bus, it.channel, frames[it.frame].counter, it.time, it.validity)
     if it.validity == :unreadable { continue }
 
     number = receipt.number else panic("a readable copy has a number")
@@ -310,6 +294,6 @@ test "so it is when a restart that the arbiter is told of uses counters again at
   var rng = random.new(seed)
   setup = draw_setup(edit rng, cycle: each(3, 4, 5, 8, 15, 16))
   frames = draw_frames(edit rng, setup, :every_restart)
-  arrivals = without_false_repeats(setup, draw_arrivals(edit rng, setup, frames))
+  arrivals = without_false_repeats(setup, frames, draw_arrivals(edit rng, setup, frames))
   expect_promise_kept(setup, frames, arrivals)
 }

@@ -3,9 +3,7 @@
 // Nor does a restart that the arbiter is told of, where the whole numbers just carry on.
 import arbiter { Arbiter, Channel, Frame, Validity, WrappingArbiter }
 import random
-import ./helpers/common { at }
-
-data Arrival { channel: Channel, frame: Int, time: Int }
+import ./helpers/common { Arrival, at }
 
 // From `frame` on, the transmitter counts up from `counter`.
 data Restart { frame: Int, counter: Int }

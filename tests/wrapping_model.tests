@@ -3,8 +3,8 @@
 // arbiter.
 import arbiter { Channel, Frame, Receipt, TimeWentBack, Validity, WrappingArbiter }
 import random
-import ./helpers/common { at }
-import ./model { Model, Payload, Sent }
+import ./helpers/common { Arrival, Payload, at }
+import ./helpers/model { Model }
 
 data WrappingModel {
   cycle: Int,
@@ -20,11 +20,11 @@ data WrappingModel {
 fn WrappingModel.number(edit self, channel: Channel, counter: Int) -> Int {
   now = @plain.now
   cycle = @cycle
-  copies = @plain.history.filter(it => it.sent.validity != :unreadable)
-  if copies.last_where(it => it.sent.channel == channel) is some(previous)
-      and previous.sent.sequence % cycle == counter
+  copies = @plain.history.filter(it => it.validity != :unreadable)
+  if copies.last_where(it => it.channel == channel) is some(previous)
+      and previous.frame % cycle == counter
       and now - previous.time <= @quiet_time {
-    return previous.sent.sequence
+    return previous.frame
   }
 
   numbers = @runs.flat_map(run => copy run)
@@ -47,13 +47,21 @@ fn WrappingModel.number(edit self, channel: Channel, counter: Int) -> Int {
   nearest
 }
 
-fn WrappingModel.receive(edit self, sent: Sent) -> Receipt {
-  if sent.validity == :unreadable or sent.sequence >= @cycle {
-    return Receipt { outcome: @plain.receive(Sent { ..sent, validity: :unreadable }), number: none }
+fn WrappingModel.receive(
+  edit self,
+  channel: Channel,
+  counter: Int,
+  payload: Payload,
+  validity: Validity,
+) -> Receipt {
+  arrival = Arrival { channel, frame: counter, time: @plain.now, validity, payload }
+  if validity == :unreadable or counter >= @cycle {
+    outcome = @plain.receive(Arrival { ..arrival, validity: :unreadable })
+    return Receipt { outcome, number: none }
   }
 
-  number = @number(sent.channel, sent.sequence)
-  Receipt { outcome: @plain.receive(Sent { ..sent, sequence: number }), number: i128(number) }
+  number = @number(channel, counter)
+  Receipt { outcome: @plain.receive(Arrival { ..arrival, frame: number }), number: i128(number) }
 }
 
 fn WrappingModel.note_restart(edit self) { @told_after.push(@runs.sum(run => run.size)) }
@@ -81,15 +89,14 @@ fn compare(settings: Settings, steps: [Step]) {
   var model = WrappingModel { cycle, quiet_time, plain: Model { skew } }
   bus.advance(at(0us))
   for step in steps {
+    too_early = at((model.plain.now - 1) * 1us)
     match step {
-      :wait(-1) => expect bus.advance(at((model.plain.now - 1) * 1us)) fails TimeWentBack { .. }
+      :wait(-1) => expect bus.advance(too_early) fails TimeWentBack { .. }
       :wait(pause) => {
         model.plain.now += pause
         bus.advance(at(model.plain.now * 1us))
       }
-      :tell(-1) => expect bus.note_restart(at((model.plain.now - 1) * 1us)) fails TimeWentBack {
-        ..,
-      }
+      :tell(-1) => expect bus.note_restart(too_early) fails TimeWentBack { .. }
       :tell(pause) => {
         model.plain.now += pause
         model.note_restart()
@@ -103,7 +110,7 @@ fn compare(settings: Settings, steps: [Step]) {
         } else {
           model.plain.now += pause
           expect bus.receive(channel, frame, now, _ => validity)
-            == model.receive(Sent { channel, sequence: counter, payload, validity })
+            == model.receive(channel, counter, payload, validity)
         }
       }
     }
