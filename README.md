@@ -225,7 +225,7 @@ For a `WrappingArbiter`, these hold for any traffic, inside the limits or not, a
 - It keeps no window that has closed, and the number of gaps that it remembers is at most half the cycle, plus one.
 - A call fails only if its time goes back, and then nothing changes. Its loops end, and its calls can't panic, short of a refused setting, a count passing 2^63, memory running out or your check panicking.
 
-Wrapping alone is proved to lose nothing: each outcome, each channel's counts and `skipped()` are what an `Arbiter` gives for the same frames numbered without wrapping (proofs/unwrapped.stet). That's for traffic that meets the six conditions, from a transmitter that counts in ones and **never restarts**, with no call of `note_restart`. The promise under [Limits](#limits), that each frame is delivered once and a later one has a higher number through outages and restarts, is only tested, whether the arbiter is told of a restart or notices the silence (tests/timing.tests). So are the limits themselves, since no proof speaks of the lag or the transmitter's times. Outside that proof, a `WrappingArbiter`'s `missing` counts and `skipped()` are only tested too.
+Wrapping alone is proved to lose nothing: each outcome, each channel's counts and `skipped()` are what an `Arbiter` gives for the same frames numbered without wrapping (proofs/unwrapped.stet). That's for traffic that meets the six conditions, from a transmitter that counts in ones and **never restarts**, with no call of `note_restart`. The promise under [Limits](#limits), that each frame is delivered once and a later one has a higher number through outages and restarts, is only tested, whether the arbiter is told of a restart or notices the silence (tests/simulated_bus.tests). So are the limits themselves, since no proof speaks of the lag or the transmitter's times. Outside that proof, a `WrappingArbiter`'s `missing` counts and `skipped()` are only tested too.
 
 In the demo, a copy that passes the check is proved to fail it once any bytes are added to its end, or it's cut short. That a frame passes as it was sent, and that the controller obeys the check, are only tested.
 
