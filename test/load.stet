@@ -1,15 +1,11 @@
 // Runs long and crowded traffic through the arbiter, checks the totals, and prints the time taken.
-import arbiter { Arbiter, Counts, Frame, Validity }
-
-fn check(frame: Frame) -> Validity {
-  if frame.payload.size == 64 { :valid } else { :unreadable }
-}
+import arbiter { Arbiter, Counts, Frame }
+import ./helpers { check, payload }
 
 // Sends frames 1 us apart, numbered `stride` apart. Each copy on b follows 100 frames behind its
 // twin, except that every tenth is lost.
 fn run(name: Str, frames: Int, skew: Duration, stride: Int) {
   var bus = Arbiter.new(skew), delivered = 0, duplicates = 0
-  payload = [u8(7); 64]
   start = Clock.monotonic()
   for n in 0..frames + 100 {
     now = start + n * 1us

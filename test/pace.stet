@@ -1,19 +1,13 @@
 // Checks that the arbiter doesn't slow down as its history grows. Each kind of traffic is timed
-// against steady traffic on the same machine. It should take up to 20 times as long, and work that
-// grows with the history takes hundreds of times as long.
-import arbiter { Arbiter, Channel, Counts, Frame, Validity }
+// against steady traffic on the same machine.
+import arbiter { Arbiter, Channel, Counts, Frame }
+import ./helpers { check, max_slowdown, payload }
 
 const frames = 500_000
-const max_slowdown = 100
-
-fn check(frame: Frame) -> Validity {
-  if frame.payload.size == 64 { :valid } else { :unreadable }
-}
 
 // Sends each frame on both channels, and then calls `watch`. Returns the time that it all took.
 fn run(name: Str, limit: Duration, number_of: fn(u64) -> u64, watch: fn(Arbiter, u64)) -> Duration {
   var bus = Arbiter.new(2ms)
-  payload = [u8(7); 64]
   start = Clock.monotonic()
   for n in 0..frames {
     frame = Frame { sequence: number_of(u64(n)), payload }

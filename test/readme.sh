@@ -1,6 +1,7 @@
 #!/bin/sh
 # Runs each example in README.md. It has to print the comments at the ends of its lines.
 set -eu
+. test/helpers.sh
 
 mkdir -p tmp
 program=tmp/readme.stet
@@ -23,10 +24,9 @@ lose_each_copy() {
   done
 }
 
-for example in $(seq "$(grep -c '^```stet$' README.md)"); do
+for example in $(example_numbers); do
   # Inside the package, it's imported by its own name.
-  awk -v wanted="$example" '/^```/ { inside = /stet/ && ++seen == wanted; next } inside' README.md |
-    sed 's|^import bus/arbiter|import arbiter|' > "$program"
+  print_example "$example" | sed 's|^import bus/arbiter|import arbiter|' > "$program"
   expected=$(sed -n 's|.*)  *// ||p' "$program")
   printed=$(stet run "$program")
   if [ -z "$expected" ] || [ "$printed" != "$expected" ]; then

@@ -2,6 +2,7 @@
 # Adds the package to a new project, as a user would. The package's own proofs can use claims that a
 # user's release doesn't, so only this shows that a program with `must terminate` can be released.
 set -eu
+. test/helpers.sh
 
 package=$PWD
 project=$(mktemp -d)
@@ -19,9 +20,8 @@ run stet add "$package" bus/arbiter
 # This covers every loop and recursion in the package, whether or not an example reaches it.
 if echo "$report" | grep 'may not terminate'; then exit 1; fi
 
-for example in $(seq "$(grep -c '^```stet$' "$package/README.md")"); do
+for example in $(example_numbers); do
   echo 'must terminate' > src/main.stet
-  awk -v wanted="$example" '/^```/ { inside = /stet/ && ++seen == wanted; next } inside' \
-    "$package/README.md" >> src/main.stet
+  print_example "$example" >> src/main.stet
   run stet release
 done

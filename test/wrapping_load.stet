@@ -2,9 +2,8 @@
 // kind of traffic is timed against steady traffic, as in pace.stet.
 //
 // To measure memory by hand, pass it a number of frames and a name, as in `10000 gaps`.
-import arbiter { Counts, Frame, Validity, WrappingArbiter }
-
-const max_slowdown = 100
+import arbiter { Counts, Frame, WrappingArbiter }
+import ./helpers { check, max_slowdown, payload }
 
 table Traffic | cycle: Int | period: Duration {
   steady      | 256        | 1ms
@@ -25,14 +24,9 @@ fn Traffic.counter(self, n: Int) -> Int {
   }
 }
 
-fn check(frame: Frame) -> Validity {
-  if frame.payload.size == 64 { :valid } else { :unreadable }
-}
-
 // Sends each frame on channel a alone. Returns the time that it all took.
 fn run(traffic: Traffic, frames: Int, limit: Duration) -> Duration {
   var bus = WrappingArbiter.new(2ms, traffic.cycle, 100ms), highest = 0
-  payload = [u8(7); 64]
   start = Clock.monotonic()
   for n in 0..frames {
     counter = traffic.counter(n)
