@@ -243,6 +243,6 @@ The proofs cover any check whose answer depends only on the frame's number and p
 - That the examples on this page print what their comments say, and that the last one works whichever copy is lost (test/readme.sh).
 - That each of them can be released with `must terminate`, in a project that has added the package (test/release.sh).
 - What happens past each limit (tests/wrapping.tests, tests/note_restart.tests, tests/timing.tests).
-- The demo's outcomes, with its wire format. Its check refuses what a stuck cable sends by itself, and any change within four neighbouring bytes of a frame. It acts on no command that's older than one it has acted on (demo/main.tests).
+- The demo's outcomes, with its wire format. Its check refuses what a stuck cable sends by itself, and any change within four neighbouring bytes of a frame. It acts on no command that's older than one it has acted on (demo/main.tests, demo/wire_format.tests).
 
 The outcomes, the counts and `skipped()` are also compared with a model that remembers every copy (tests/model.tests, tests/wrapping_model.tests), and totals are checked over millions of frames (test/load.stet, test/wrapping_load.stet). The costs above were measured by hand.

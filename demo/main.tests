@@ -1,5 +1,5 @@
-import codec
 import system { FakeLog, FakeStdout }
+import ./helpers { with_burst }
 
 test "every frame gets through once, and the wrong command raises the alarm" {
   var stdout = FakeStdout.new()
@@ -51,10 +51,6 @@ test "nothing that a broken cable makes by itself is taken for a frame" {
   }
 }
 
-test "on the wire, a frame is its number, its size, its command and its checksum" {
-  expect codec.hex(encode(2, "go")) == "0000000000000002" + "0000000000000002" + "676f" + "ad10e062"
-}
-
 test "a frame with an empty command is delivered, and anything shorter is a bad copy" {
   var brake = Controller {}
   wire = encode(7, "")
@@ -86,46 +82,15 @@ test "a frame that's followed by a stuck cable's bytes is bad, and the clean cop
   expect brake.on_copy(:b, wire, start + 1ms) == "frame 4837 delivered: brake 37%"
 }
 
-// Returns the wire with noise in the four bytes from `at`.
-fn with_burst(wire: [u8], at: Int, noise: u32) -> List<u8> {
-  var garbled = copy wire
-  for index, byte in noise.be_bytes() { garbled[at + index] ^= byte }
-  garbled
-}
-
 test "a burst of noise that reaches from the command into the checksum is a bad copy" {
   wire = encode(2, "brake 20%")
   expect is_refused(with_burst(wire, each(15, wire.size - 6), 0x61D8_F4EE))
 }
 
-// A CRC is linear, so a burst's error is the XOR of its bits' errors. If no mix of those cancels
-// out, then all 2^32 - 1 bursts at that place are caught.
-test "no change within four neighbouring bytes leaves the checksum right" {
-  wire = encode(2, "x".repeat(each(0..=64)))
-  for at in 0..=wire.size - 4 {
-    var independent = List<u32>()
-    for bit in 0..32 {
-      var error = checksum_error(with_burst(wire, at, u32(1) << bit))
-      for earlier in independent { error = min(error, error ^ earlier) }
-      expect error != 0
-      independent.push(error)
-    }
-  }
-}
-
 test "a burst anywhere in any frame is a bad copy" (sequence: u64, command: Text, noise: u32) {
   wire = encode(sequence, command)
   for at in 0..=wire.size - 4 {
-    garbled = with_burst(wire, at, noise)
-    expect is_refused(garbled) == (noise != 0)
-
-    // The test above relies on this.
-    var error: u32 = 0
-    for bit in 0..32 {
-      error ^= checksum_error(with_burst(wire, at, noise & (u32(1) << bit)))
-    }
-
-    expect checksum_error(garbled) == error
+    expect is_refused(with_burst(wire, at, noise)) == (noise != 0)
   }
 }
 
